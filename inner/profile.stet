@@ -1,0 +1,98 @@
+// A level that changes over time, kept as flat steps.
+
+import ./spans { Span, Step, earliest, latest }
+
+// The steps cover all of time, so no query has a special case for what comes before or after them.
+pub type Profile { pub readonly steps: List<Step> }
+  claim is_staircase(@steps, earliest, latest)
+
+// Whether the steps run from start to end with no gap or overlap, and adjacent ones differ.
+pub spec fn is_staircase(steps: [Step], start: Int, end: Int) -> Bool {
+  (if steps.is_empty() {
+    start == end
+  } else {
+    steps[0].start == start and steps[steps.size - 1].end == end
+  })
+    and (every i in 1..steps.size {
+      steps[i - 1].end == steps[i].start and steps[i - 1].level != steps[i].level
+    })
+    and every j in 0..steps.size {
+      every i in 0..j { steps[i].end <= steps[j].start }
+    }
+}
+
+// The total level of the steps that include a moment.
+pub spec fn total_at(steps: [Step], moment: Int) -> Int {
+  steps.sum(step => if step.start <= moment < step.end { step.level } else { 0 })
+}
+
+pub spec fn Profile.at(self, moment: Int) -> Int { total_at(@steps, moment) }
+
+// Builds a Profile from left to right.
+pub type Builder { steps: List<Step> = [], pub readonly reached: Int = earliest }
+  claim is_staircase(@steps, earliest, @reached)
+
+pub spec fn Builder.at(self, moment: Int) -> Int { total_at(@steps, moment) }
+
+pub fn Builder.new() -> Builder {
+  claim result.reached == earliest
+
+  Builder {}
+}
+
+// Keeps a level from the moment that has been reached until end.
+pub fn Builder.hold(edit self, level: Int, end: Int) {
+  require end >= @reached
+  claim @reached == end
+  claim every moment in earliest..end {
+    @at(moment) == if moment < old @reached { (old self).at(moment) } else { level }
+  }
+
+  if end == @reached { return }
+  last = @steps.size - 1
+  if last >= 0 and @steps[last].level == level {
+    @steps[last].end = end
+  } else {
+    @steps.push(Step { start: @reached, end, level })
+  }
+
+  @reached = end
+}
+
+// Keeps a last level for the rest of time.
+pub fn Builder.finish(take self, level: Int) -> Profile {
+  claim every moment in earliest..latest {
+    result.at(moment) == if moment < old @reached { (old self).at(moment) } else { level }
+  }
+
+  @hold(level, latest)
+  Profile { steps: take @steps }
+}
+
+// Returns the position of the step that includes a moment.
+fn Profile.position_of(self, moment: Int) -> Size {
+  require moment < latest
+  claim result < @steps.size and @steps[result].start <= moment < @steps[result].end
+
+  @steps.partition_point(step => step.end <= moment)
+}
+
+pub fn Profile.level_at(self, moment: Int) -> Int {
+  claim result == @at(moment)
+
+  // No span includes the latest moment, since it would have to end after it.
+  if moment == latest { 0 } else { @steps[@position_of(moment)].level }
+}
+
+// Returns the steps in a window, with the first and last cut to fit it.
+pub fn Profile.steps_during(self, window: Span) -> List<Step> {
+  claim is_staircase(result, window.start, window.end)
+  claim every step in result {
+    every moment in step.start..step.end { step.level == @at(moment) }
+  }
+
+  if window.start == window.end { return [] }
+  @steps[@position_of(window.start)..=@position_of(window.end - 1)].map(step => {
+    Step { start: max(step.start, window.start), end: min(step.end, window.end), level: step.level }
+  })
+}

@@ -1,0 +1,10 @@
+// Stretches of time. A moment is any Int, in whatever unit the caller chooses.
+
+// The moments from start up to end, without end itself. So two spans that only touch don't overlap.
+pub data Span { start: Int, end: Int } where start <= end
+
+// A span over which a level stays the same.
+pub data Step { start: Int, end: Int, level: Int } where start < end
+
+pub const earliest = Int.min_value()
+pub const latest = Int.max_value()

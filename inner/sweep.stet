@@ -1,0 +1,83 @@
+// Adds up blocks that may overlap, by sweeping over the moments where they start and end.
+
+import ./profile { Builder, Profile, total_at }
+import ./spans { Step, earliest, latest }
+
+// The total at this moment doesn't fit in an Int.
+pub data Overflow { moment: Int }
+
+// The total changes by this much at a moment.
+data Edge { moment: Int, change: Int }
+
+spec fn changes_through(edges: [Edge], moment: Int) -> Int {
+  edges.sum(edge => if edge.moment <= moment { edge.change } else { 0 })
+}
+
+pub fn add_up(blocks: [Step]) -> Profile fails Overflow {
+  proved require every block in blocks { block.level >= 0 }
+  claim if succeeds {
+    every moment in earliest..latest { result.at(moment) == total_at(blocks, moment) }
+  }
+
+  claim if fails Overflow { moment } { not earliest <= total_at(blocks, moment) <= latest }
+
+  edges = sorted_edges(blocks)
+  var builder = Builder.new(), total: i128 = 0
+  for done, edge in edges {
+    invariant total == edges[..done].sum(each => each.change)
+    invariant builder.reached == if done == 0 { earliest } else { edges[done - 1].moment }
+    invariant every moment in earliest..builder.reached {
+      builder.at(moment) == changes_through(edges, moment)
+    }
+
+    // A total only becomes a level once time moves on, when all of a moment's edges are in it.
+    // That's why a block that ends as another begins can't make a peak, or an overflow.
+    if edge.moment > builder.reached {
+      prove every moment in builder.reached..edge.moment {
+        changes_through(edges, moment) == total
+      } by {
+        between_edges(edges, done, moment)
+      }
+
+      level = Int.of(total) else fail Overflow { moment: builder.reached }
+      builder.hold(level, edge.moment)
+    }
+
+    total += edge.change
+  }
+
+  prove every moment in builder.reached..=latest { changes_through(edges, moment) == total } by {
+    between_edges(edges, edges.size, moment)
+  }
+
+  prove total_at(blocks, latest) == 0
+  builder.finish(0)
+}
+
+fn sorted_edges(blocks: [Step]) -> List<Edge> {
+  proved require every block in blocks { block.level >= 0 }
+  claim every j in 0..result.size {
+    every i in 0..j { result[i].moment <= result[j].moment }
+  }
+
+  claim every moment: Int { changes_through(result, moment) == total_at(blocks, moment) }
+
+  var edges = List<Edge>()
+  for done, block in blocks {
+    invariant every moment: Int {
+      changes_through(edges, moment) == total_at(blocks[..done], moment)
+    }
+
+    edges.push(Edge { moment: block.start, change: block.level })
+    edges.push(Edge { moment: block.end, change: -block.level })
+  }
+
+  edges.sort_by_int(edge => edge.moment)
+  edges
+}
+
+proof fn between_edges(edges: [Edge], done: Int, moment: Int) {
+  require 0 <= done <= edges.size
+  require every i in 0..edges.size { (edges[i].moment <= moment) == (i < done) }
+  claim changes_through(edges, moment) == edges[..done].sum(edge => edge.change)
+}
