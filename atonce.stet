@@ -1,8 +1,104 @@
 // How many at once: turns weighted spans into a step-by-step profile of load.
+//
+// A moment is any Int, in whatever unit the caller chooses. A span includes its start but not its
+// end, so one that ends just as another begins never overlaps it.
 
 pub module
 
-import ./inner/spans
+must only panic explicitly
 
+import ./inner/items { load_at }
+import ./inner/profile { Profile, is_staircase }
+import ./inner/spans { earliest, latest }
+import ./inner/sweep
+
+pub type Item = items.Item
 pub type Span = spans.Span
 pub type Step = spans.Step
+
+// Why a list of items was refused. The first two give the item's position in the list.
+pub type LoadError = ends_before_start(Size) | negative_weight(Size) | too_heavy_at(Int)
+
+LoadError is Shown {
+  fn text(self) -> Text {
+    match self {
+      :ends_before_start(position) => "item {position} ends before it starts"
+      :negative_weight(position) => "item {position} has a negative weight"
+      :too_heavy_at(moment) => "the total weight at {moment} doesn't fit in an Int"
+    }
+  }
+}
+
+// How much is happening at each moment. It never changes once it's built.
+pub type Load { pub readonly items: List<Item>, profile: Profile }
+  claim every item in @items { item.is_valid() }
+  claim every moment in earliest..latest { @profile.at(moment) == load_at(@items, moment) }
+
+// Builds the load of some items, which may be in any order.
+pub fn Load.of(take items: List<Item>) -> Load fails LoadError {
+  spec given = old items
+
+  claim if succeeds { result.items == given }
+
+  // Items are only refused for the reason that's given.
+  claim if fails :ends_before_start(at) { at < given.size and given[at].end < given[at].start }
+  claim if fails :negative_weight(at) { at < given.size and given[at].weight < 0 }
+  claim if fails :too_heavy_at(moment) { load_at(given, moment) > Int.max_value() }
+
+  if items.find_where(item => not item.is_valid()) is some(at) {
+    fail if items[at].weight < 0 { :negative_weight(at) } else { :ends_before_start(at) }
+  }
+
+  profile = sweep.add_up(blocks_of(items)) catch e { fail :too_heavy_at(e.moment) }
+  Load { items, profile }
+}
+
+fn blocks_of(items: [Item]) -> List<Step> {
+  proved require every item in items { item.is_valid() }
+  claim every block in result { block.level >= 0 }
+  claim every moment: Int { profile.total_at(result, moment) == load_at(items, moment) }
+
+  var blocks = List<Step>()
+  for item in items {
+    if item.start < item.end {
+      blocks.push(Step { start: item.start, end: item.end, level: item.weight })
+    }
+  }
+
+  blocks
+}
+
+// Returns the total weight that's active at a moment.
+pub fn Load.level_at(self, moment: Int) -> Int {
+  claim result == load_at(@items, moment)
+
+  @profile.level_at(moment)
+}
+
+// Returns the shortest span outside which the level is 0, or 0 to 0 if it's always 0.
+pub fn Load.extent(self) -> Span {
+  claim every moment: Int {
+    result.start <= moment < result.end or load_at(@items, moment) == 0
+  }
+
+  claim result.start == result.end
+    or (load_at(@items, result.start) != 0 and load_at(@items, result.end - 1) != 0)
+
+  @profile.extent()
+}
+
+// Returns the load as flat steps, in order, including those at level 0. The window is the load's
+// extent unless one is given.
+pub fn Load.steps(self, during: Span? = none) -> List<Step> {
+  spec window = during else @extent()
+
+  // The steps cover the window with no gap or overlap, and adjacent steps differ.
+  claim is_staircase(result, window.start, window.end)
+
+  // Each step's level is the total weight that's active throughout it.
+  claim every step in result {
+    every moment in step.start..step.end { step.level == load_at(@items, moment) }
+  }
+
+  @profile.steps_during(during else @extent())
+}

@@ -1,0 +1,35 @@
+// A slow, plain version of the package, which looks at one moment at a time. It shares no logic
+// with the real one.
+
+import atonce { Item, Span, Step }
+
+// Generated times and weights are small, so that spans often overlap, touch and tie.
+pub type Tick = Int where 0 <= it <= 12
+pub type Small = Int where 0 <= it <= 3
+
+pub data Drawn { from: Tick, to: Tick, weight: Small }
+
+pub fn items_of(drawn: [Drawn]) -> List<Item> {
+  drawn.map(each_one => {
+    span = between(each_one.from, each_one.to)
+    Item { start: span.start, end: span.end, weight: each_one.weight }
+  })
+}
+
+pub fn between(a: Int, b: Int) -> Span { Span { start: min(a, b), end: max(a, b) } }
+
+pub fn step(start: Int, end: Int, level: Int) -> Step { Step { start, end, level } }
+
+pub fn moments(span: Span) -> List<Int> {
+  List.filled_by(span.end - span.start, offset => span.start + offset)
+}
+
+pub fn level(items: [Item], moment: Int) -> Int {
+  items.filter(item => item.start <= moment < item.end).sum(item => item.weight)
+}
+
+pub fn steps(items: [Item], window: Span) -> List<Step> {
+  moments(window)
+    .chunks_by(moment => level(items, moment))
+    .map(run => step(run[0], run[0] + run.size, level(items, run[0])))
+}

@@ -1,0 +1,50 @@
+import atonce { Item, Load, Span }
+import ./model { Drawn, Tick, between, step }
+
+test "the load is a series of flat steps, with its quiet times" {
+  load = Load.of([
+    Item { start: 14, end: 15 },
+    Item { start: 9, end: 12 },
+    Item { start: 10, end: 11, weight: 3 },
+  ])
+  expect load.steps()
+    == [step(9, 10, 1), step(10, 11, 4), step(11, 12, 1), step(12, 14, 0), step(14, 15, 1)]
+  expect load.steps(between(7, 10)) == [step(7, 9, 0), step(9, 10, 1)]
+  expect load.steps(between(10, 10)) == []
+}
+
+test "a span that ends as another begins makes no step of its own" {
+  expect Load.of([Item { start: 5, end: 9 }, Item { start: 1, end: 5 }]).steps() == [step(1, 9, 1)]
+}
+
+test "items with no length or no weight add nothing" {
+  load = Load.of([Item { start: 5, end: 5 }, Item { start: 1, end: 9, weight: 0 }])
+  expect load.steps() == [] and load.extent() == Span { start: 0, end: 0 }
+  expect Load.of([]).steps(between(1, 3)) == [step(1, 3, 0)]
+}
+
+test "a bad item is refused by its position" {
+  good = Item { start: 1, end: 2 }
+  expect Load.of([good, Item { start: 2, end: 1 }]) fails :ends_before_start(1)
+  expect Load.of([good, good, Item { ..good, weight: -1 }]) fails :negative_weight(2)
+  expect "{atonce.LoadError.ends_before_start(1)}" == "item 1 ends before it starts"
+}
+
+test "times and weights can be as large as an Int, but a total can't be larger" {
+  (low, high) = (Int.min_value(), Int.max_value())
+  always_there = Item { start: low, end: high, weight: high }
+  load = Load.of([always_there])
+  expect load.steps() == [step(low, high, high)]
+  expect load.level_at(low) == high and load.level_at(high) == 0
+  expect Load.of([always_there, Item { start: 7, end: 8 }]) fails :too_heavy_at(7)
+}
+
+test "steps match the model" (drawn: List<Drawn>, a: Tick, b: Tick) {
+  items = model.items_of(drawn)
+  load = Load.of(items)
+  expect load.steps(between(a, b)) == model.steps(items, between(a, b))
+  expect load.level_at(a) == model.level(items, a)
+
+  padded = model.steps(items, between(-1, 13))
+  expect load.steps() == if padded.size == 1 { [] } else { padded[1..padded.size - 1] }
+}
