@@ -26,7 +26,16 @@ pub spec fn total_at(steps: [Step], moment: Int) -> Int {
   steps.sum(step => if step.start <= moment < step.end { step.level } else { 0 })
 }
 
-pub spec fn Profile.at(self, moment: Int) -> Int { total_at(@steps, moment) }
+pub spec fn Profile.at(self, moment: Int) -> Int {
+  opaque
+
+  claim Int.min_value() <= result <= Int.max_value()
+  claim every step in @steps {
+    if step.start <= moment < step.end { result == step.level }
+  }
+
+  total_at(@steps, moment)
+}
 
 // Builds a Profile from left to right.
 pub type Builder { steps: List<Step> = [], pub readonly reached: Int = earliest }
@@ -105,4 +114,40 @@ pub fn Profile.extent(self) -> Span {
   first = @steps.first_where(step => step.level != 0) else return Span { start: 0, end: 0 }
   last = @steps.last_where(step => step.level != 0) else never
   Span { start: first.start, end: last.end }
+}
+
+// Makes the profile whose level in a window is rule(a's level, b's level), and is 0 outside it.
+pub fn combine(a: Profile, b: Profile, window: Span, rule: pure fn(Int, Int) -> Int) -> Profile {
+  claim every moment in earliest..latest {
+    result.at(moment)
+      == if window.start <= moment < window.end { rule(a.at(moment), b.at(moment)) } else { 0 }
+  }
+
+  var builder = Builder.new()
+  if window.start == window.end { return builder.finish(0) }
+  builder.hold(0, window.start)
+  var i = a.position_of(window.start), j = b.position_of(window.start)
+  while builder.reached < window.end {
+    invariant window.start <= builder.reached <= window.end
+    invariant if builder.reached < window.end {
+      i < a.steps.size
+        and a.steps[i].start <= builder.reached < a.steps[i].end
+        and j < b.steps.size
+        and b.steps[j].start <= builder.reached < b.steps[j].end
+    }
+
+    invariant every moment in earliest..builder.reached {
+      builder.at(moment)
+        == if window.start <= moment { rule(a.at(moment), b.at(moment)) } else { 0 }
+    }
+
+    decreases window.end - builder.reached
+
+    end = min(min(a.steps[i].end, b.steps[j].end), window.end)
+    builder.hold(rule(a.steps[i].level, b.steps[j].level), end)
+    if a.steps[i].end == end { i += 1 }
+    if b.steps[j].end == end { j += 1 }
+  }
+
+  builder.finish(0)
 }

@@ -8,3 +8,4 @@ pub data Step { start: Int, end: Int, level: Int } where start < end
 
 pub const earliest = Int.min_value()
 pub const latest = Int.max_value()
+pub const all_time = Span { start: earliest, end: latest }
