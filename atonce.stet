@@ -7,7 +7,7 @@ pub module
 
 must only panic explicitly
 
-import ./inner/items { load_at }
+import ./inner/items { blocks_of, load_at }
 import ./inner/profile { Profile, is_staircase }
 import ./inner/spans { earliest, latest }
 import ./inner/sweep
@@ -51,21 +51,6 @@ pub fn Load.of(take items: List<Item>) -> Load fails LoadError {
 
   profile = sweep.add_up(blocks_of(items)) catch e { fail :too_heavy_at(e.moment) }
   Load { items, profile }
-}
-
-fn blocks_of(items: [Item]) -> List<Step> {
-  proved require every item in items { item.is_valid() }
-  claim every block in result { block.level >= 0 }
-  claim every moment: Int { profile.total_at(result, moment) == load_at(items, moment) }
-
-  var blocks = List<Step>()
-  for item in items {
-    if item.start < item.end {
-      blocks.push(Step { start: item.start, end: item.end, level: item.weight })
-    }
-  }
-
-  blocks
 }
 
 // Returns the total weight that's active at a moment.

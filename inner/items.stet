@@ -1,11 +1,84 @@
 // What the caller gives us, and what it means. The claims about a load all rest on load_at.
 
-// Something that takes up room from start up to end. At end itself, it no longer does.
-pub data Item { start: Int, end: Int, weight: Int = 1 }
+import ./profile { total_at }
+import ./skyline { highest_at, outline }
+import ./spans { Step, earliest, latest }
+
+// Something that takes up room from start up to end. At end itself, it no longer does. Where one
+// owner's items overlap, only the heaviest counts. Items with no owner always count.
+pub data Item { start: Int, end: Int, weight: Int = 1, owner: Text? = none }
 
 pub fn Item.is_valid(self) -> Bool { @start <= @end and @weight >= 0 }
 
-// The total weight that's active at a moment.
+pub spec fn Item.weight_at(self, moment: Int) -> Int {
+  if @start <= moment < @end { @weight } else { 0 }
+}
+
+// The weight of an owner's heaviest active item, or 0 if there's no such item or no owner.
+pub spec fn held_by(items: [Item], owner: Text?, moment: Int) -> Int {
+  claim result >= 0
+
+  last = items.last() else return 0
+  before = held_by(items[..items.size - 1], owner, moment)
+  if owner is not none and last.owner == owner {
+    max(before, last.weight_at(moment))
+  } else {
+    before
+  }
+}
+
+// The total weight that's active at a moment. Each item adds what it weighs beyond what its owner
+// already holds, so an owner's items add up to the heaviest of them.
 pub spec fn load_at(items: [Item], moment: Int) -> Int {
-  items.sum(item => if item.start <= moment < item.end { item.weight } else { 0 })
+  claim result >= 0
+
+  last = items.last() else return 0
+  others = items[..items.size - 1]
+  load_at(others, moment) + max(last.weight_at(moment) - held_by(others, last.owner, moment), 0)
+}
+
+// Returns blocks that add up to the load. An owner's items are replaced by their outline.
+pub fn blocks_of(items: [Item]) -> List<Step> {
+  proved require every item in items { item.is_valid() }
+  claim every block in result { block.level >= 0 }
+  claim every moment in earliest..latest { total_at(result, moment) == load_at(items, moment) }
+
+  var blocks = List<Step>(), owned = Map<Text, List<Step>>()
+  for done, item in items {
+    invariant every block in blocks { block.level >= 0 }
+    invariant every owner: Text {
+      every moment: Int {
+        highest_at(owned.get(owner) else [], moment) == held_by(items[..done], owner, moment)
+      }
+    }
+
+    invariant every moment: Int {
+      total_at(blocks, moment) + outlines_at(owned.values(), moment)
+        == load_at(items[..done], moment)
+    }
+
+    if item.start == item.end { continue }
+    block = Step { start: item.start, end: item.end, level: item.weight }
+    if item.owner is some(owner) {
+      owned.get_or_insert(owner, []).push(block)
+    } else {
+      blocks.push(block)
+    }
+  }
+
+  groups = owned.values()
+  for done, group in groups {
+    invariant every block in blocks { block.level >= 0 }
+    invariant every moment in earliest..latest {
+      total_at(blocks, moment) + outlines_at(groups[done..], moment) == load_at(items, moment)
+    }
+
+    blocks.append(outline(group).nonzero_steps())
+  }
+
+  blocks
+}
+
+spec fn outlines_at(groups: [List<Step>], moment: Int) -> Int {
+  groups.sum(group => highest_at(group, moment))
 }

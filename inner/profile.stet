@@ -106,6 +106,14 @@ pub fn Profile.steps_during(self, window: Span) -> List<Step> {
   })
 }
 
+// Returns the steps whose level isn't 0.
+pub fn Profile.nonzero_steps(self) -> List<Step> {
+  claim every moment: Int { total_at(result, moment) == @at(moment) }
+  claim every step in result { step.level == @at(step.start) }
+
+  @steps.filter(step => step.level != 0)
+}
+
 // Returns the shortest span outside which the level is 0, or 0 to 0 if it's always 0.
 pub fn Profile.extent(self) -> Span {
   claim every moment: Int { result.start <= moment < result.end or @at(moment) == 0 }

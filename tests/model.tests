@@ -7,13 +7,24 @@ import atonce { Item, Span, Step }
 pub type Tick = Int where 0 <= it <= 12
 pub type Small = Int where 0 <= it <= 3
 
-pub data Drawn { from: Tick, to: Tick, weight: Small }
+pub data Drawn { from: Tick, to: Tick, weight: Small, owner: Small }
 
 pub fn items_of(drawn: [Drawn]) -> List<Item> {
   drawn.map(each_one => {
     span = between(each_one.from, each_one.to)
-    Item { start: span.start, end: span.end, weight: each_one.weight }
+    Item {
+      start: span.start,
+      end: span.end,
+      weight: each_one.weight,
+      owner: owner_of(each_one.owner),
+    }
   })
+}
+
+pub const names: List<Text> = ["ann", "bo", "cy"]
+
+pub fn owner_of(number: Small) -> Text? {
+  if number == 0 { none } else { names[number - 1] }
 }
 
 pub fn between(a: Int, b: Int) -> Span { Span { start: min(a, b), end: max(a, b) } }
@@ -25,7 +36,13 @@ pub fn moments(span: Span) -> List<Int> {
 }
 
 pub fn level(items: [Item], moment: Int) -> Int {
-  items.filter(item => item.start <= moment < item.end).sum(item => item.weight)
+  active = items.filter(item => item.start <= moment < item.end)
+  var total = active.filter(item => item.owner is none).sum(item => item.weight)
+  for name in names {
+    total += active.filter(item => item.owner == name).map(item => item.weight).max() else 0
+  }
+
+  total
 }
 
 pub fn steps(items: [Item], window: Span) -> List<Step> {
