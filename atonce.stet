@@ -8,11 +8,13 @@ pub module
 must only panic explicitly
 
 import ./inner/items { blocks_of, load_at }
+import ./inner/peaks { contributes, with_contributors }
 import ./inner/profile { Profile, is_staircase }
 import ./inner/spans { earliest, latest }
 import ./inner/sweep
 
 pub type Item = items.Item
+pub type Peak = peaks.Peak
 pub type Span = spans.Span
 pub type Step = spans.Step
 
@@ -86,4 +88,72 @@ pub fn Load.steps(self, during: Span? = none) -> List<Step> {
   }
 
   @profile.steps_during(during else @extent())
+}
+
+// Returns the highest level in a window, or 0 if the window is empty.
+pub fn Load.highest_level(self, during: Span? = none) -> Int {
+  spec window = during else @extent()
+
+  // No moment is higher, and some moment really is this high.
+  claim every moment in window.start..window.end { load_at(@items, moment) <= result }
+  claim result == 0 or any moment in window.start..window.end { load_at(@items, moment) == result }
+
+  @profile.highest_during(during else @extent())
+}
+
+// Returns the stretches of a window that are at its highest level, in order, or none of them if
+// that's 0. Each lists its contributors, so if a large load often ties for its peak, as a full car
+// park does, give a limit to get just the first few.
+pub fn Load.peaks(self, during: Span? = none, limit: Size? = none) -> List<Peak> {
+  spec window = during else @extent()
+  spec highest = @highest_level(during)
+
+  // Every moment of a peak is in the window, and really has the highest load.
+  claim every peak in result {
+    window.start <= peak.start < peak.end <= window.end
+      and peak.level == highest
+      and every moment in peak.start..peak.end { load_at(@items, moment) == highest }
+  }
+
+  // Without a limit, no such moment is left out.
+  claim every moment in window.start..window.end {
+    if limit is none and highest > 0 and load_at(@items, moment) == highest {
+      any peak in result { peak.start <= moment < peak.end }
+    }
+  }
+
+  // A peak's contributors are exactly the items that have weight during it.
+  claim every peak in result {
+    every at: Size {
+      peak.contributors.has(at)
+        == (at < @items.size and contributes(@items[at], peak.start, peak.end))
+    }
+  }
+
+  level = @highest_level(during)
+  if level == 0 { return [] }
+  var tops = @steps(during).filter(step => step.level == level)
+  prove every moment in window.start..window.end {
+    if load_at(@items, moment) == level {
+      any step in tops { step.start <= moment < step.end }
+    }
+  }
+
+  if limit is some(count) { tops.truncate(count) }
+  with_contributors(tops, @items)
+}
+
+// Returns the positions of the items that have weight at some moment of a span, in order. That
+// includes an item that's hidden by a heavier one of the same owner. It looks at every item.
+pub fn Load.contributors(self, during: Span) -> List<Size> {
+  claim every at: Size {
+    result.has(at) == (at < @items.size and contributes(@items[at], during.start, during.end))
+  }
+
+  var positions = List<Size>()
+  for position, item in @items {
+    if contributes(item, during.start, during.end) { positions.push(position) }
+  }
+
+  positions
 }

@@ -100,10 +100,29 @@ pub fn Profile.steps_during(self, window: Span) -> List<Step> {
     every moment in step.start..step.end { step.level == @at(moment) }
   }
 
+  claim every moment in window.start..window.end {
+    any step in result { step.start <= moment < step.end }
+  }
+
   if window.start == window.end { return [] }
   @steps[@position_of(window.start)..=@position_of(window.end - 1)].map(step => {
     Step { start: max(step.start, window.start), end: min(step.end, window.end), level: step.level }
   })
+}
+
+// Returns the highest level in a window, or 0 if the window is empty.
+pub fn Profile.highest_during(self, window: Span) -> Int {
+  claim every moment in window.start..window.end { @at(moment) <= result }
+  claim if window.start == window.end {
+    result == 0
+  } else {
+    any moment in window.start..window.end { @at(moment) == result }
+  }
+
+  steps = @steps_during(window)
+  top = steps.max_by(step => step.level) else return 0
+  prove @at(top.start) == top.level
+  top.level
 }
 
 // Returns the steps whose level isn't 0.

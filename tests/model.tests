@@ -50,3 +50,12 @@ pub fn steps(items: [Item], window: Span) -> List<Step> {
     .chunks_by(moment => level(items, moment))
     .map(run => step(run[0], run[0] + run.size, level(items, run[0])))
 }
+
+pub fn contributors(items: [Item], span: Span) -> List<Size> {
+  var positions = List<Size>()
+  for position, item in items {
+    if moments(span).any(moment => level([item], moment) > 0) { positions.push(position) }
+  }
+
+  positions
+}

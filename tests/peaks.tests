@@ -1,0 +1,57 @@
+import atonce { Item, Load, Peak }
+import ./model { Drawn, Small, Tick, between }
+
+fn peak(start: Int, end: Int, level: Int, take contributors: List<Size>) -> Peak {
+  Peak { start, end, level, contributors }
+}
+
+test "every stretch at the highest level is a peak, with its own contributors" {
+  load = Load.of([Item { start: 0, end: 9 }, Item { start: 6, end: 7 }, Item { start: 2, end: 4 }])
+  expect load.highest_level() == 2
+  expect load.peaks() == [peak(2, 4, 2, [0, 2]), peak(6, 7, 2, [0, 1])]
+  expect load.peaks(limit: 1) == [peak(2, 4, 2, [0, 2])]
+  expect load.peaks(between(4, 6)) == [peak(4, 6, 1, [0])]
+}
+
+test "a handover isn't a peak of two" {
+  load = Load.of([Item { start: 0, end: 5 }, Item { start: 5, end: 9 }, Item { start: 5, end: 5 }])
+  expect load.peaks() == [peak(0, 9, 1, [0, 1])]
+}
+
+test "an item that only touches a peak, or has no weight, doesn't contribute to it" {
+  load = Load.of([
+    Item { start: 0, end: 3 },
+    Item { start: 3, end: 5, weight: 4 },
+    Item { start: 5, end: 6 },
+    Item { start: 0, end: 6, weight: 0 },
+  ])
+
+  expect load.peaks() == [peak(3, 5, 4, [1])]
+}
+
+test "a window in which nothing happens has no peaks" {
+  expect Load.of([]).peaks() == []
+  expect Load.of([Item { start: 0, end: 3 }]).peaks(between(3, 9)) == []
+}
+
+test "peaks match the model" (drawn: List<Drawn>, a: Tick, b: Tick, limit: Small) {
+  (items, window) = (model.items_of(drawn), between(a, b))
+  steps = model.steps(items, window)
+  highest = steps.map(step => step.level).max() else 0
+  expected = steps
+    .filter(step => step.level == highest and highest > 0)
+    .map(
+      step => peak(
+        step.start,
+        step.end,
+        highest,
+        model.contributors(items, between(step.start, step.end)),
+      )
+    )
+
+  load = Load.of(items)
+  expect load.highest_level(window) == highest
+  expect load.peaks(window) == expected
+  expect load.peaks(window, limit) == expected.first_items(limit)
+  expect load.contributors(window) == model.contributors(items, window)
+}
