@@ -8,12 +8,14 @@ pub module
 must only panic explicitly
 
 import ./inner/items { blocks_of, load_at }
+import ./inner/levels
 import ./inner/peaks { contributes, with_contributors }
 import ./inner/profile { Profile, is_staircase }
 import ./inner/spans { earliest, latest }
 import ./inner/sweep
 
 pub type Item = items.Item
+pub type LevelTime = levels.LevelTime
 pub type Peak = peaks.Peak
 pub type Span = spans.Span
 pub type Step = spans.Step
@@ -156,4 +158,17 @@ pub fn Load.contributors(self, during: Span) -> List<Size> {
   }
 
   positions
+}
+
+// Returns each level that's reached in a window, lowest first, with the time that's spent there.
+pub fn Load.time_at_each_level(self, during: Span? = none) -> List<LevelTime> {
+  spec window = during else @extent()
+
+  // A level's time is the number of moments that have that load.
+  claim every row in result {
+    row.time
+      == range_list(window.start, window.end).count(moment => load_at(@items, moment) == row.level)
+  }
+
+  levels.time_at_each_level(@profile, during else @extent())
 }

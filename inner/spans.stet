@@ -9,3 +9,11 @@ pub data Step { start: Int, end: Int, level: Int } where start < end
 pub const earliest = Int.min_value()
 pub const latest = Int.max_value()
 pub const all_time = Span { start: earliest, end: latest }
+
+// A u64 holds the distance between any two moments, which an Int doesn't.
+pub fn length_of(start: Int, end: Int) -> u64 {
+  require start <= end
+  claim result == end - start
+
+  u64(i128(end) - start)
+}
