@@ -7,13 +7,16 @@ pub module
 
 must only panic explicitly
 
+part capacity
+
 import ./inner/items { blocks_of, load_at }
 import ./inner/levels
 import ./inner/peaks { contributes, with_contributors }
-import ./inner/profile { Profile, is_staircase }
+import ./inner/profile { Builder, Profile, is_staircase }
 import ./inner/spans { earliest, latest }
 import ./inner/sweep
 
+pub type Amount = spans.Amount
 pub type Item = items.Item
 pub type LevelTime = levels.LevelTime
 pub type Peak = peaks.Peak

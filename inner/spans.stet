@@ -6,6 +6,9 @@ pub data Span { start: Int, end: Int } where start <= end
 // A span over which a level stays the same.
 pub data Step { start: Int, end: Int, level: Int } where start < end
 
+// A weight, a capacity or a length of time.
+pub type Amount = Int where it >= 0
+
 pub const earliest = Int.min_value()
 pub const latest = Int.max_value()
 pub const all_time = Span { start: earliest, end: latest }
