@@ -7,13 +7,14 @@ pub module
 
 must only panic explicitly
 
-part capacity
+part capacity, overloads
 
 import ./inner/items { blocks_of, load_at }
 import ./inner/levels
 import ./inner/peaks { contributes, with_contributors }
-import ./inner/profile { Builder, Profile, is_staircase }
+import ./inner/profile { Builder, Profile, combine, is_staircase }
 import ./inner/spans { earliest, latest }
+import ./inner/stretches { stretches_where }
 import ./inner/sweep
 
 pub type Amount = spans.Amount

@@ -3,7 +3,6 @@
 part of atonce
 
 pub type Capacity { profile: Profile }
-  claim every moment in earliest..latest { @profile.at(moment) >= 0 }
 
 pub spec fn Capacity.at(self, moment: Int) -> Int { @profile.at(moment) }
 
@@ -55,7 +54,7 @@ pub fn Capacity.changing(initial: Amount, changes: [CapacityChange]) -> Capacity
     invariant builder.reached == if done == 0 { earliest } else { in_order[done - 1].from }
     invariant level == if done == 0 { initial } else { in_order[done - 1].level }
     invariant every moment in earliest..builder.reached {
-      builder.at(moment) >= 0 and is_in_force(initial, changes, moment, builder.at(moment))
+      is_in_force(initial, changes, moment, builder.at(moment))
     }
 
     if change.level < 0 { fail :negative_at(change.from) }

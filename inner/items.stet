@@ -40,12 +40,10 @@ pub spec fn load_at(items: [Item], moment: Int) -> Int {
 // Returns blocks that add up to the load. An owner's items are replaced by their outline.
 pub fn blocks_of(items: [Item]) -> List<Step> {
   proved require every item in items { item.is_valid() }
-  claim every block in result { block.level >= 0 }
   claim every moment in earliest..latest { total_at(result, moment) == load_at(items, moment) }
 
   var blocks = List<Step>(), owned = Map<Text, List<Step>>()
   for done, item in items {
-    invariant every block in blocks { block.level >= 0 }
     invariant every owner: Text {
       every moment: Int {
         highest_at(owned.get(owner) else [], moment) == held_by(items[..done], owner, moment)
@@ -68,7 +66,6 @@ pub fn blocks_of(items: [Item]) -> List<Step> {
 
   groups = owned.values()
   for done, group in groups {
-    invariant every block in blocks { block.level >= 0 }
     invariant every moment in earliest..latest {
       total_at(blocks, moment) + outlines_at(groups[done..], moment) == load_at(items, moment)
     }

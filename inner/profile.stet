@@ -1,6 +1,6 @@
 // A level that changes over time, kept as flat steps.
 
-import ./spans { Span, Step, earliest, latest }
+import ./spans { Amount, Span, Step, earliest, latest }
 
 // The steps cover all of time, so no query has a special case for what comes before or after them.
 pub type Profile { pub readonly steps: List<Step> }
@@ -29,7 +29,7 @@ pub spec fn total_at(steps: [Step], moment: Int) -> Int {
 pub spec fn Profile.at(self, moment: Int) -> Int {
   opaque
 
-  claim Int.min_value() <= result <= Int.max_value()
+  claim 0 <= result <= Int.max_value()
   claim every step in @steps {
     if step.start <= moment < step.end { result == step.level }
   }
@@ -50,7 +50,7 @@ pub fn Builder.new() -> Builder {
 }
 
 // Keeps a level from the moment that has been reached until end.
-pub fn Builder.hold(edit self, level: Int, end: Int) {
+pub fn Builder.hold(edit self, level: Amount, end: Int) {
   require end >= @reached
   claim @reached == end
   claim every moment in earliest..end {
@@ -69,7 +69,7 @@ pub fn Builder.hold(edit self, level: Int, end: Int) {
 }
 
 // Keeps a last level for the rest of time.
-pub fn Builder.finish(take self, level: Int) -> Profile {
+pub fn Builder.finish(take self, level: Amount) -> Profile {
   claim every moment in earliest..latest {
     result.at(moment) == if moment < old @reached { (old self).at(moment) } else { level }
   }
@@ -128,7 +128,6 @@ pub fn Profile.highest_during(self, window: Span) -> Int {
 // Returns the steps whose level isn't 0.
 pub fn Profile.nonzero_steps(self) -> List<Step> {
   claim every moment: Int { total_at(result, moment) == @at(moment) }
-  claim every step in result { step.level == @at(step.start) }
 
   @steps.filter(step => step.level != 0)
 }
@@ -144,7 +143,12 @@ pub fn Profile.extent(self) -> Span {
 }
 
 // Makes the profile whose level in a window is rule(a's level, b's level), and is 0 outside it.
-pub fn combine(a: Profile, b: Profile, window: Span, rule: pure fn(Int, Int) -> Int) -> Profile {
+pub fn combine(
+  a: Profile,
+  b: Profile,
+  window: Span,
+  rule: pure fn(Amount, Amount) -> Amount,
+) -> Profile {
   claim every moment in earliest..latest {
     result.at(moment)
       == if window.start <= moment < window.end { rule(a.at(moment), b.at(moment)) } else { 0 }

@@ -32,7 +32,7 @@ pub fn outline(blocks: [Step]) -> Profile {
   }
 
   var builder = Builder.new()
-  if blocks is [block] and block.level > 0 {
+  if blocks is [block] {
     builder.hold(0, block.start)
     builder.hold(block.level, block.end)
   }

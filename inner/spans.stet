@@ -4,9 +4,9 @@
 pub data Span { start: Int, end: Int } where start <= end
 
 // A span over which a level stays the same.
-pub data Step { start: Int, end: Int, level: Int } where start < end
+pub data Step { start: Int, end: Int, level: Amount } where start < end
 
-// A weight, a capacity or a length of time.
+// A level, a weight, a capacity or a length of time.
 pub type Amount = Int where it >= 0
 
 pub const earliest = Int.min_value()

@@ -14,12 +14,11 @@ spec fn changes_through(edges: [Edge], moment: Int) -> Int {
 }
 
 pub fn add_up(blocks: [Step]) -> Profile fails Overflow {
-  proved require every block in blocks { block.level >= 0 }
   claim if succeeds {
     every moment in earliest..latest { result.at(moment) == total_at(blocks, moment) }
   }
 
-  claim if fails Overflow { moment } { not earliest <= total_at(blocks, moment) <= latest }
+  claim if fails Overflow { moment } { total_at(blocks, moment) > Int.max_value() }
 
   edges = sorted_edges(blocks)
   var builder = Builder.new(), total: i128 = 0
@@ -39,8 +38,8 @@ pub fn add_up(blocks: [Step]) -> Profile fails Overflow {
         between_edges(edges, done, moment)
       }
 
-      level = Int.of(total) else fail Overflow { moment: builder.reached }
-      builder.hold(level, edge.moment)
+      if total > Int.max_value() { fail Overflow { moment: builder.reached } }
+      builder.hold(Int(total), edge.moment)
     }
 
     total += edge.change
@@ -55,7 +54,6 @@ pub fn add_up(blocks: [Step]) -> Profile fails Overflow {
 }
 
 fn sorted_edges(blocks: [Step]) -> List<Edge> {
-  proved require every block in blocks { block.level >= 0 }
   claim every j in 0..result.size {
     every i in 0..j { result[i].moment <= result[j].moment }
   }

@@ -1,7 +1,7 @@
 // A slow, plain version of the package, which looks at one moment at a time. It shares no logic
 // with the real one.
 
-import atonce { Item, Span, Step }
+import atonce { CapacityChange, Item, Span, Step }
 
 // Generated times and weights are small, so that spans often overlap, touch and tie.
 pub type Tick = Int where 0 <= it <= 12
@@ -58,4 +58,32 @@ pub fn contributors(items: [Item], span: Span) -> List<Size> {
   }
 
   positions
+}
+
+pub type Limit = Int where 0 <= it <= 7
+
+// A capacity, with at most one change at each moment.
+pub data Limits { initial: Limit, changes: Map<Tick, Limit> }
+
+pub fn Limits.at(self, moment: Int) -> Int {
+  for from in reverse 0..=moment {
+    if Tick.of(from) is some(tick) and @changes.get(tick) is some(limit) { return limit }
+  }
+
+  @initial
+}
+
+pub fn Limits.capacity(self) -> atonce.Capacity {
+  atonce.Capacity.changing(@initial, @changes.map((from, limit) => CapacityChange {
+    from,
+    level: limit,
+  }))
+}
+
+// The longest runs of moments that pass a test.
+pub fn runs(window: Span, passes: fn(Int) -> Bool) -> List<Span> {
+  moments(window)
+    .chunks_by(moment => passes(moment))
+    .filter(run => passes(run[0]))
+    .map(run => between(run[0], run[0] + run.size))
 }
