@@ -7,14 +7,14 @@ pub module
 
 must only panic explicitly
 
-part capacity, overloads
+part capacity, overloads, openings
 
-import ./inner/items { blocks_of, load_at }
+import ./inner/items { blocks_of, held_by, held_profile, load_at }
 import ./inner/levels
 import ./inner/peaks { contributes, with_contributors }
 import ./inner/profile { Builder, Profile, combine, is_staircase }
 import ./inner/spans { earliest, latest }
-import ./inner/stretches { stretches_where }
+import ./inner/stretches { long_stretches_where, stretches_where }
 import ./inner/sweep
 
 pub type Amount = spans.Amount

@@ -1,6 +1,6 @@
 // What the caller gives us, and what it means. The claims about a load all rest on load_at.
 
-import ./profile { total_at }
+import ./profile { Profile, total_at }
 import ./skyline { highest_at, outline }
 import ./spans { Step, earliest, latest }
 
@@ -31,6 +31,7 @@ pub spec fn held_by(items: [Item], owner: Text?, moment: Int) -> Int {
 // already holds, so an owner's items add up to the heaviest of them.
 pub spec fn load_at(items: [Item], moment: Int) -> Int {
   claim result >= 0
+  claim every owner: Text? { held_by(items, owner, moment) <= result }
 
   last = items.last() else return 0
   others = items[..items.size - 1]
@@ -78,4 +79,24 @@ pub fn blocks_of(items: [Item]) -> List<Step> {
 
 spec fn outlines_at(groups: [List<Step>], moment: Int) -> Int {
   groups.sum(group => highest_at(group, moment))
+}
+
+// Returns the load of one owner alone, which is always 0 if there's no owner.
+pub fn held_profile(items: [Item], owner: Text?) -> Profile {
+  proved require every item in items { item.is_valid() }
+  claim every moment in earliest..latest { result.at(moment) == held_by(items, owner, moment) }
+
+  if owner is none { return outline([]) }
+  var blocks = List<Step>()
+  for done, item in items {
+    invariant every moment: Int {
+      highest_at(blocks, moment) == held_by(items[..done], owner, moment)
+    }
+
+    if item.owner == owner and item.start < item.end {
+      blocks.push(Step { start: item.start, end: item.end, level: item.weight })
+    }
+  }
+
+  outline(blocks)
 }

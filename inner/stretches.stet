@@ -1,7 +1,7 @@
 // Finds where two profiles pass a test.
 
 import ./profile { Profile, combine }
-import ./spans { Amount, Span }
+import ./spans { Amount, Span, length_of }
 
 // Returns the longest stretches of a window throughout which test(a's level, b's level) is true.
 pub fn stretches_where(
@@ -50,6 +50,45 @@ pub fn stretches_where(
   }
 
   found
+}
+
+// Returns those of the same stretches that last at least a given length.
+pub fn long_stretches_where(
+  a: Profile,
+  b: Profile,
+  window: Span,
+  length: Amount,
+  test: pure fn(Amount, Amount) -> Bool,
+) -> List<Span> {
+  claim every span in result {
+    window.start <= span.start < span.end <= window.end
+      and span.end - span.start >= length
+      and every moment in span.start..span.end { test(a.at(moment), b.at(moment)) }
+  }
+
+  claim every slot: Span {
+    if window.start <= slot.start < slot.end <= window.end
+        and slot.end - slot.start >= length
+        and every moment in slot.start..slot.end { test(a.at(moment), b.at(moment)) } {
+      any span in result { span.start <= slot.start and slot.end <= span.end }
+    }
+  }
+
+  spans = stretches_where(a, b, window, test)
+  prove every span in spans {
+    span.end == window.end or not test(a.at(span.end), b.at(span.end))
+  }
+
+  prove every slot: Span {
+    if window.start <= slot.start < slot.end <= window.end
+        and every moment in slot.start..slot.end { test(a.at(moment), b.at(moment)) } {
+      any span in spans { span.start <= slot.start and slot.end <= span.end }
+    }
+  } by {
+    prove test(a.at(slot.start), b.at(slot.start))
+  }
+
+  spans.filter(span => length_of(span.start, span.end) >= length)
 }
 
 // Whether the spans are in order, with some time between each one and the next.

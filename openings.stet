@@ -1,0 +1,49 @@
+// Where a new booking fits.
+
+part of atonce
+
+// What someone wants to book. If its owner already has items, it counts once with them.
+pub data Booking { length: Amount, weight: Amount = 1, owner: Text? = none }
+
+// Whether the load would be within capacity at a moment, with the booking added as one more item.
+pub spec fn Load.has_room(self, booking: Booking, capacity: Capacity, moment: Int) -> Bool {
+  load_at(@items, moment) + max(booking.weight - held_by(@items, booking.owner, moment), 0)
+    <= capacity.at(moment)
+}
+
+// Returns the stretches of a window that can take a booking, in order and each as long as it can
+// be. The booking fits anywhere inside any of them.
+pub fn Load.openings(self, capacity: Capacity, booking: Booking, during: Span) -> List<Span> {
+  // An opening is long enough, and stays within capacity for its whole length.
+  claim every opening in result {
+    during.start <= opening.start < opening.end <= during.end
+      and opening.end - opening.start >= booking.length
+      and every moment in opening.start..opening.end { @has_room(booking, capacity, moment) }
+  }
+
+  // Every slot that would do is inside an opening.
+  claim every slot: Span {
+    if during.start <= slot.start < slot.end <= during.end
+        and slot.end - slot.start >= booking.length
+        and every moment in slot.start..slot.end { @has_room(booking, capacity, moment) } {
+      any opening in result { opening.start <= slot.start and slot.end <= opening.end }
+    }
+  }
+
+  // The booking takes over what its owner already holds, up to its own weight. The rest of the load
+  // has to fit beside it.
+  held = held_profile(@items, booking.owner)
+  rest = combine(@profile, held, during, (level, own) => max(level - min(own, booking.weight), 0))
+  prove every moment in during.start..during.end {
+    @has_room(booking, capacity, moment)
+      == (rest.at(moment) <= capacity.profile.at(moment) - booking.weight)
+  }
+
+  long_stretches_where(
+    rest,
+    capacity.profile,
+    during,
+    booking.length,
+    (level, limit) => level <= limit - booking.weight,
+  )
+}
