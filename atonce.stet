@@ -7,7 +7,7 @@ pub module
 
 must only panic explicitly
 
-part capacity, overloads, openings
+part capacity, overloads, openings, free
 
 import ./inner/items { blocks_of, held_by, held_profile, load_at }
 import ./inner/levels

@@ -87,3 +87,7 @@ pub fn runs(window: Span, passes: fn(Int) -> Bool) -> List<Span> {
     .filter(run => passes(run[0]))
     .map(run => between(run[0], run[0] + run.size))
 }
+
+pub fn is_free(items: [Item], name: Str, moment: Int) -> Bool {
+  not items.any(item => item.owner == name and item.start <= moment < item.end)
+}

@@ -1,0 +1,110 @@
+// When enough participants are free. A participant is an owner, who is busy during any of their
+// items, whatever it weighs. Someone who owns no items is always free.
+
+part of atonce
+
+pub spec fn is_busy(items: [Item], name: Text, moment: Int) -> Bool {
+  any item in items { item.owner == name and item.start <= moment < item.end }
+}
+
+pub spec fn busy_count(items: [Item], participants: Set<Text>, moment: Int) -> Int {
+  participants.count(name => is_busy(items, name, moment))
+}
+
+// Returns the stretches of a window in which at least `needed` participants are free at every
+// moment, in order and each as long as it can be. Stretches shorter than `length` are left out.
+// Who is free may change during a stretch, so for a meeting, check a slot with free_throughout.
+pub fn Load.free_stretches(
+  self,
+  participants: Set<Text>,
+  needed: Amount,
+  during: Span,
+  length: Amount = 1,
+) -> List<Span> {
+  // A stretch is long enough, and enough people are free at every moment of it.
+  claim every stretch in result {
+    during.start <= stretch.start < stretch.end <= during.end
+      and stretch.end - stretch.start >= length
+      and every moment in stretch.start..stretch.end {
+        participants.size - busy_count(@items, participants, moment) >= needed
+      }
+  }
+
+  // Every slot that would do is inside a stretch.
+  claim every slot: Span {
+    if during.start <= slot.start < slot.end <= during.end
+        and slot.end - slot.start >= length
+        and every moment in slot.start..slot.end {
+          participants.size - busy_count(@items, participants, moment) >= needed
+        } {
+      any stretch in result { stretch.start <= slot.start and slot.end <= stretch.end }
+    }
+  }
+
+  busy = busy_profile(@items, participants)
+  everyone = Builder.new().finish(participants.size)
+  long_stretches_where(everyone, busy, during, length, (all, taken) => all - taken >= needed)
+}
+
+// Returns the participants who are free for the whole of a span.
+pub fn Load.free_throughout(self, participants: Set<Text>, during: Span) -> Set<Text> {
+  claim every name: Text {
+    result.has(name)
+      == (participants.has(name) and every item in @items { not keeps_busy(item, name, during) })
+  }
+
+  var free = copy participants
+  for item in @items {
+    if item.owner is some(name) and max(item.start, during.start) < min(item.end, during.end) {
+      _ = free.swap_remove(name)
+    }
+  }
+
+  free
+}
+
+pub spec fn keeps_busy(item: Item, name: Text, span: Span) -> Bool {
+  item.owner == name and max(item.start, span.start) < min(item.end, span.end)
+}
+
+// An owner counts once, so the number who are busy is the load of their items at a weight of 1.
+fn busy_profile(items: [Item], participants: Set<Text>) -> Profile {
+  proved require every item in items { item.is_valid() }
+  claim every moment in earliest..latest {
+    result.at(moment) == busy_count(items, participants, moment)
+  }
+
+  var theirs = List<Item>()
+  for done, item in items {
+    invariant every kept in theirs { kept.is_valid() }
+    invariant every name: Text {
+      every moment: Int {
+        held_by(theirs, name, moment)
+          == if participants.has(name) and is_busy(items[..done], name, moment) { 1 } else { 0 }
+      }
+    }
+
+    invariant every moment: Int {
+      load_at(theirs, moment) == busy_count(items[..done], participants, moment)
+    }
+
+    prove every moment: Int {
+      busy_count(items[..done + 1], participants, moment)
+        == busy_count(items[..done], participants, moment)
+          + if item.owner is some(name)
+              and participants.has(name)
+              and item.start <= moment < item.end
+              and not is_busy(items[..done], name, moment) {
+                1
+              } else {
+                0
+              }
+    }
+
+    if item.owner is some(name) and participants.has(name) {
+      theirs.push(Item { ..item, weight: 1 })
+    }
+  }
+
+  sweep.add_up(blocks_of(theirs)) catch _ { panic("a count of participants fits in an Int") }
+}
