@@ -1,0 +1,101 @@
+// This file is only here for its proofs. The first three laws check the definition of load that
+// the package's claims rest on. The last two rule out harm, in terms of the calls that users make.
+
+import ./atonce { Booking, Capacity, Item, Load, Span }
+import ./inner/items { held_by, load_at }
+
+// Items with no owner simply add up.
+pub proof fn unowned_items_add_up(items: [Item], moment: Int) {
+  require every item in items { item.is_valid() and item.owner is none }
+  claim load_at(items, moment)
+    == items.sum(item => if item.start <= moment < item.end { item.weight } else { 0 })
+}
+
+// One owner's items weigh as much as the heaviest that's active.
+pub proof fn an_owner_counts_once(items: [Item], name: Text, moment: Int) {
+  require every item in items { item.owner == name }
+  claim load_at(items, moment) == held_by(items, name, moment)
+  claim every item in items {
+    if item.start <= moment < item.end { item.weight <= load_at(items, moment) }
+  }
+
+  claim load_at(items, moment) == 0 or any item in items {
+    item.start <= moment < item.end and item.weight == load_at(items, moment)
+  }
+
+  if items.size > 0 { an_owner_counts_once(items[..items.size - 1], name, moment) }
+}
+
+// An owner's items add to everyone else's, however they're mixed in the list.
+pub proof fn owners_add_up(items: [Item], name: Text, moment: Int) {
+  spec theirs = items.filter(item => item.owner == name)
+  spec others = items.filter(item => item.owner != name)
+
+  claim load_at(items, moment) == load_at(theirs, moment) + load_at(others, moment)
+  claim every owner: Text? {
+    held_by(items, owner, moment)
+      == held_by(if owner == name { theirs } else { others }, owner, moment)
+  }
+
+  if items.size > 0 { owners_add_up(items[..items.size - 1], name, moment) }
+}
+
+// If no two items overlap, though they may touch, no peak is higher than one item alone.
+pub proof fn handovers_make_no_peak(load: Load, heaviest: Size) {
+  require take_turns(load.items, heaviest)
+  claim every peak in load.peaks() { peak.level <= heaviest }
+
+  prove every moment: Int { load_at(load.items, moment) <= heaviest } by {
+    one_at_a_time(load.items, heaviest, moment)
+  }
+
+  prove every peak in load.peaks() { load_at(load.items, peak.start) == peak.level }
+}
+
+spec fn take_turns(items: [Item], heaviest: Int) -> Bool {
+  (every item in items { item.weight <= heaviest }) and every j in 0..items.size {
+    every i in 0..j {
+      items[i].end <= items[j].start or items[j].end <= items[i].start
+    }
+  }
+}
+
+proof fn one_at_a_time(items: [Item], heaviest: Size, moment: Int) {
+  require take_turns(items, heaviest)
+  claim load_at(items, moment) <= heaviest
+  claim load_at(items, moment) == 0 or any item in items { item.start <= moment < item.end }
+
+  if items.size > 0 { one_at_a_time(items[..items.size - 1], heaviest, moment) }
+}
+
+// Whichever part of an opening is booked, the new load has no overload during the booking.
+pub fn book_and_check(
+  load: Load,
+  capacity: Capacity,
+  booking: Booking,
+  window: Span,
+  slot: Span,
+) -> Bool {
+  claim succeeds and result
+
+  openings = load.openings(capacity, booking, window)
+  if not openings.any(opening => opening.start <= slot.start and slot.end <= opening.end) {
+    return true
+  }
+
+  booked = load.items
+    + [Item { start: slot.start, end: slot.end, weight: booking.weight, owner: booking.owner }]
+  prove booked[..booked.size - 1] == load.items
+  prove every moment in slot.start..slot.end { load_at(booked, moment) <= capacity.at(moment) }
+  prove every moment: Int { load_at(booked, moment) <= Int.max_value() } by {
+    prove load_at(load.items, moment) == load.level_at(moment)
+  }
+
+  after = Load.of(booked)
+  overloads = after.overloads(capacity, slot)
+  prove every overload in overloads {
+    load_at(after.items, overload.start) > capacity.at(overload.start)
+  }
+
+  overloads.is_empty()
+}
