@@ -14,3 +14,16 @@
 5. No overload is missed, and none is made up.
 6. I'm never told that enough people are free when they aren't.
 7. Bad or enormous numbers are refused, and never give a wrong answer.
+
+## Other rules
+- An item with no length is accepted, and counts for nothing.
+- An item with a weight of 0 adds no load and contributes to no peak, but it does make its owner busy.
+- Owners' names are compared exactly, and an empty name is an owner like any other.
+- An item that's hidden by a heavier one of the same owner is still a contributor, since it would count if that one were removed.
+- A peak runs on through a handover that keeps the level, so its contributors needn't all be active at once.
+- A window in which the level is always 0 has no peaks.
+- A load that's exactly at capacity isn't an overload.
+- Time that's already overloaded is never an opening, even for a booking that would add nothing.
+- No opening or free stretch is empty, so asking for a length of 0 is the same as asking for 1.
+- A participant who owns no items is always free.
+- A load that's always 0 has the extent 0 to 0, and so no steps unless a window is given.
