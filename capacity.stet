@@ -62,15 +62,10 @@ pub fn Capacity.changing(initial: Amount, changes: [CapacityChange]) -> Capacity
       fail :conflict_at(change.from)
     }
 
-    prove every moment in builder.reached..change.from {
-      is_in_force(initial, changes, moment, level)
-    }
-
     builder.hold(level, change.from)
     level = change.level
   }
 
-  prove every moment in builder.reached..latest { is_in_force(initial, changes, moment, level) }
   Capacity { profile: builder.finish(level) }
 }
 

@@ -34,9 +34,11 @@ pub fn Load.openings(self, capacity: Capacity, booking: Booking, during: Span) -
   // has to fit beside it.
   held = held_profile(@items, booking.owner)
   rest = combine(@profile, held, during, (level, own) => max(level - min(own, booking.weight), 0))
+
+  // That's the same test as adding the booking to the load, but it can't overflow.
   prove every moment in during.start..during.end {
     @has_room(booking, capacity, moment)
-      == (rest.at(moment) <= capacity.profile.at(moment) - booking.weight)
+      == (rest.at(moment) <= capacity.at(moment) - booking.weight)
   }
 
   long_stretches_where(

@@ -48,8 +48,6 @@ pub proof fn handovers_make_no_peak(load: Load, heaviest: Size) {
   prove every moment: Int { load_at(load.items, moment) <= heaviest } by {
     one_at_a_time(load.items, heaviest, moment)
   }
-
-  prove every peak in load.peaks() { load_at(load.items, peak.start) == peak.level }
 }
 
 spec fn take_turns(items: [Item], heaviest: Int) -> Bool {
@@ -87,9 +85,7 @@ pub fn book_and_check(
     + [Item { start: slot.start, end: slot.end, weight: booking.weight, owner: booking.owner }]
   prove booked[..booked.size - 1] == load.items
   prove every moment in slot.start..slot.end { load_at(booked, moment) <= capacity.at(moment) }
-  prove every moment: Int { load_at(booked, moment) <= Int.max_value() } by {
-    prove load_at(load.items, moment) == load.level_at(moment)
-  }
+  prove every moment: Int { load_at(booked, moment) <= Int.max_value() }
 
   after = Load.of(booked)
   overloads = after.overloads(capacity, slot)

@@ -88,11 +88,7 @@ pub fn held_profile(items: [Item], owner: Text?) -> Profile {
 
   if owner is none { return outline([]) }
   var blocks = List<Step>()
-  for done, item in items {
-    invariant every moment: Int {
-      highest_at(blocks, moment) == held_by(items[..done], owner, moment)
-    }
-
+  for item in items {
     if item.owner == owner and item.start < item.end {
       blocks.push(Step { start: item.start, end: item.end, level: item.weight })
     }

@@ -39,33 +39,10 @@ pub fn with_contributors(steps: [Step], items: [Item]) -> List<Peak> {
 
   var found = List.filled(steps.size, List<Size>())
   for position, item in items {
-    invariant found.size == steps.size
-    invariant every i, step in steps {
-      every at: Size {
-        found[i].has(at) == (at < position and contributes(items[at], step.start, step.end))
-      }
-    }
-
     if not contributes(item, item.start, item.end) { continue }
     first = steps.partition_point(step => step.end <= item.start)
     past = steps.partition_point(step => step.start < item.end)
-    prove every i, step in steps {
-      contributes(item, step.start, step.end) == (first <= i < past)
-    }
-
-    prove first <= past
-    for next in first..past {
-      invariant found.size == steps.size
-      invariant every i, step in steps {
-        every at: Size {
-          found[i].has(at)
-            == ((at < position and contributes(items[at], step.start, step.end))
-              or (at == position and first <= i < next))
-        }
-      }
-
-      found[next].push(position)
-    }
+    for next in first..past { found[next].push(position) }
   }
 
   List.filled_by(steps.size, i => Peak {

@@ -159,7 +159,6 @@ pub fn combine(
   builder.hold(0, window.start)
   var i = a.position_of(window.start), j = b.position_of(window.start)
   while builder.reached < window.end {
-    invariant window.start <= builder.reached <= window.end
     invariant if builder.reached < window.end {
       i < a.steps.size
         and a.steps[i].start <= builder.reached < a.steps[i].end

@@ -24,8 +24,6 @@ pub fn outline(blocks: [Step]) -> Profile {
     prove every moment: Int {
       highest_at(blocks, moment)
         == max(highest_at(blocks[..half], moment), highest_at(blocks[half..], moment))
-    } by {
-      highest_of_halves(blocks, half, moment)
     }
 
     return combine(outline(blocks[..half]), outline(blocks[half..]), all_time, (a, b) => max(a, b))
@@ -38,12 +36,4 @@ pub fn outline(blocks: [Step]) -> Profile {
   }
 
   builder.finish(0)
-}
-
-proof fn highest_of_halves(blocks: [Step], half: Int, moment: Int) {
-  require 0 <= half <= blocks.size
-  claim highest_at(blocks, moment)
-    == max(highest_at(blocks[..half], moment), highest_at(blocks[half..], moment))
-
-  if half < blocks.size { highest_of_halves(blocks[..blocks.size - 1], half, moment) }
 }

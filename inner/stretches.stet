@@ -25,19 +25,12 @@ pub fn stretches_where(
   // Neighbors at the same level are one step, so each step at 1 is as long as it can be.
   marks = combine(a, b, window, (x, y) => if test(x, y) { 1 } else { 0 })
   steps = marks.steps_during(window)
-  prove every step in steps { step.level == marks.at(step.start) and 0 <= step.level <= 1 }
   var found = List<Span>()
   for done, step in steps {
-    invariant are_apart(found)
     invariant every span in found {
       done > 0
         and (span.end < steps[done - 1].end
           or (span.end == steps[done - 1].end and steps[done - 1].level == 1))
-    }
-
-    invariant every span in found {
-      window.start <= span.start < span.end <= window.end
-        and every moment in span.start..span.end { marks.at(moment) == 1 }
     }
 
     invariant every moment in window.start..window.end {

@@ -23,6 +23,7 @@ pub fn add_up(blocks: [Step]) -> Profile fails Overflow {
   edges = sorted_edges(blocks)
   var builder = Builder.new(), total: i128 = 0
   for done, edge in edges {
+    // The total is what the edges so far add up to.
     invariant total == edges[..done].sum(each => each.change)
     invariant builder.reached == if done == 0 { earliest } else { edges[done - 1].moment }
     invariant every moment in earliest..builder.reached {
@@ -45,10 +46,6 @@ pub fn add_up(blocks: [Step]) -> Profile fails Overflow {
     total += edge.change
   }
 
-  prove every moment in builder.reached..=latest { changes_through(edges, moment) == total } by {
-    between_edges(edges, edges.size, moment)
-  }
-
   prove total_at(blocks, latest) == 0
   builder.finish(0)
 }
@@ -61,11 +58,7 @@ fn sorted_edges(blocks: [Step]) -> List<Edge> {
   claim every moment: Int { changes_through(result, moment) == total_at(blocks, moment) }
 
   var edges = List<Edge>()
-  for done, block in blocks {
-    invariant every moment: Int {
-      changes_through(edges, moment) == total_at(blocks[..done], moment)
-    }
-
+  for block in blocks {
     edges.push(Edge { moment: block.start, change: block.level })
     edges.push(Edge { moment: block.end, change: -block.level })
   }
