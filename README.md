@@ -56,7 +56,7 @@ A load never changes, so after a booking, build a new one. That takes n log n ti
 For all inputs:
 - Each step's level is the total weight that's active at every moment of it, with an owner counted once. The steps cover their window with no gap or overlap, and adjacent ones differ.
 - A peak really has the window's highest load throughout, so a span that ends as another begins makes no false peak. Without a limit, no moment at that level is left out, unless the level is 0. A peak's contributors are exactly the items that have weight during it.
-- The time that's reported for a level is the number of moments at that level.
+- Every level that's reached is reported, and its time is the number of moments at that level.
 - No overload is missed or made up, and none is worse than its excess says.
 - An opening is long enough, and booking any part of it leaves the load within capacity for the whole booking. Every slot that would do is inside an opening.
 - A free stretch is long enough, and has enough participants free at every moment. Every slot that would do is inside one. `free_throughout` returns exactly those who have no item during the span.
@@ -67,6 +67,6 @@ For all inputs:
 These are compared with a slow model that looks at one moment at a time (tests/model.tests):
 - Peaks, overloads, openings, free stretches and contributors come in order, with no repeats, and each stretch is as long as it can be.
 - An overload's excess is really reached, and a limit keeps the first peaks.
-- Every level that's reached has exactly one row of time, lowest first.
+- The levels' times come lowest first, with no level repeated and none that isn't reached.
 
 test/large.stet runs the calls on a million items. NOTES.md lists the choices that were made where SPEC.md is silent.

@@ -174,5 +174,10 @@ pub fn Load.time_at_each_level(self, during: Span? = none) -> List<LevelTime> {
       == range_list(window.start, window.end).count(moment => load_at(@items, moment) == row.level)
   }
 
+  // No level that's reached is left out.
+  claim every moment in window.start..window.end {
+    any row in result { row.level == load_at(@items, moment) }
+  }
+
   levels.time_at_each_level(@profile, during else @extent())
 }

@@ -106,5 +106,6 @@ fn busy_profile(items: [Item], participants: Set<Text>) -> Profile {
     }
   }
 
-  sweep.add_up(blocks_of(theirs)) catch _ { panic("a count of participants fits in an Int") }
+  // The total can't overflow, since it's at most the number of participants.
+  sweep.add_up(blocks_of(theirs)) catch _ { never }
 }

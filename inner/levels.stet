@@ -19,11 +19,16 @@ pub fn time_at_each_level(profile: Profile, window: Span) -> List<LevelTime> {
     row.time == moments_at(profile, window.start, window.end, row.level)
   }
 
+  claim every moment in window.start..window.end {
+    any row in result { row.level == profile.at(moment) }
+  }
+
   var times = Map<Int, u64>()
   steps = profile.steps_during(window)
   spec var reached = window.start
   for done, step in steps {
     invariant reached == if done == 0 { window.start } else { steps[done - 1].end }
+    invariant every i in 0..done { times.has(steps[i].level) }
     invariant window.start <= reached <= window.end
     invariant every level: Int {
       (times.get(level) else 0) == moments_at(profile, window.start, reached, level)
@@ -41,6 +46,7 @@ pub fn time_at_each_level(profile: Profile, window: Span) -> List<LevelTime> {
     spec reached = step.end
   }
 
+  prove every moment in window.start..window.end { times.has(profile.at(moment)) }
   var rows = times.map((level, time) => LevelTime { level, time })
   rows.sort_by_int(row => row.level)
   rows

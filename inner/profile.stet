@@ -154,6 +154,8 @@ pub fn combine(
       == if window.start <= moment < window.end { rule(a.at(moment), b.at(moment)) } else { 0 }
   }
 
+  claim terminates
+
   var builder = Builder.new()
   if window.start == window.end { return builder.finish(0) }
   builder.hold(0, window.start)
