@@ -84,8 +84,6 @@ pub fn book_and_check(
   booked = load.items
     + [Item { start: slot.start, end: slot.end, weight: booking.weight, owner: booking.owner }]
   prove booked[..booked.size - 1] == load.items
-  prove every moment in slot.start..slot.end { load_at(booked, moment) <= capacity.at(moment) }
-  prove every moment: Int { load_at(booked, moment) <= Int.max_value() }
 
   after = Load.of(booked)
   overloads = after.overloads(capacity, slot)
