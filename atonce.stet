@@ -121,10 +121,26 @@ pub fn Load.peaks(self, during: Span? = none, limit: Size? = none) -> List<Peak>
       and every moment in peak.start..peak.end { load_at(@items, moment) == highest }
   }
 
-  // Without a limit, no such moment is left out.
+  // Quiet time is no peak, and a limit is kept to.
+  claim if highest == 0 { result.is_empty() }
+  claim if limit is some(count) { result.size <= count }
+
+  // The peaks are in order, and none is repeated or split.
+  claim every j in 0..result.size {
+    every i in 0..j { result[i].end < result[j].start }
+  }
+
+  // Each is as long as it can be.
+  claim every peak in result {
+    (peak.start == window.start or load_at(@items, peak.start - 1) < highest)
+      and (peak.end == window.end or load_at(@items, peak.end) < highest)
+  }
+
+  // A moment at the highest level is only left out if the limit was reached before it.
   claim every moment in window.start..window.end {
-    if limit is none and highest > 0 and load_at(@items, moment) == highest {
-      any peak in result { peak.start <= moment < peak.end }
+    if highest > 0 and load_at(@items, moment) == highest {
+      (any peak in result { peak.start <= moment < peak.end })
+        or (limit == result.size and every peak in result { peak.end < moment })
     }
   }
 
