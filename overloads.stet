@@ -18,6 +18,18 @@ pub fn Load.overloads(self, capacity: Capacity, during: Span? = none) -> List<Ov
       }
   }
 
+  // It really is that bad at some moment.
+  claim every overload in result {
+    any moment in overload.start..overload.end {
+      load_at(@items, moment) - capacity.at(moment) == overload.excess
+    }
+  }
+
+  // The overloads are in order, with some time between them, so each is as long as it can be.
+  claim every j in 0..result.size {
+    every i in 0..j { result[i].end < result[j].start }
+  }
+
   // No overload is missed.
   claim every moment in window.start..window.end {
     if load_at(@items, moment) > capacity.at(moment) {
