@@ -14,7 +14,7 @@ import ./inner/levels
 import ./inner/peaks { contributes, with_contributors }
 import ./inner/profile { Builder, Profile, combine, is_staircase }
 import ./inner/spans { earliest, latest }
-import ./inner/stretches { long_stretches_where, stretches_where }
+import ./inner/stretches { are_apart, long_stretches_where, stretches_where }
 import ./inner/sweep
 
 pub type Amount = spans.Amount

@@ -41,6 +41,10 @@ pub fn Load.free_stretches(
     }
   }
 
+  // Stretches are in order, and never touch or overlap. So each is as long as it can be, or the
+  // longer slot would have to be inside another.
+  claim are_apart(result)
+
   busy = busy_profile(@items, participants)
   everyone = Builder.new().finish(participants.size)
   long_stretches_where(everyone, busy, during, length, (all, taken) => all - taken >= needed)

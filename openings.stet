@@ -30,6 +30,10 @@ pub fn Load.openings(self, capacity: Capacity, booking: Booking, during: Span) -
     }
   }
 
+  // Openings are in order, and never touch or overlap. So each is as long as it can be, or the
+  // longer slot would have to be inside another.
+  claim are_apart(result)
+
   // The booking takes over what its owner already holds, up to its own weight. The rest of the load
   // has to fit beside it.
   held = held_profile(@items, booking.owner)

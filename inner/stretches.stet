@@ -53,6 +53,7 @@ pub fn long_stretches_where(
   length: Amount,
   test: pure fn(Amount, Amount) -> Bool,
 ) -> List<Span> {
+  claim are_apart(result)
   claim every span in result {
     window.start <= span.start < span.end <= window.end
       and span.end - span.start >= length
