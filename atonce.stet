@@ -190,6 +190,13 @@ pub fn Load.time_at_each_level(self, during: Span? = none) -> List<LevelTime> {
       == range_list(window.start, window.end).count(moment => load_at(@items, moment) == row.level)
   }
 
+  // The levels come lowest first, each just once, and only if they're reached.
+  claim every j in 0..result.size {
+    every i in 0..j { result[i].level < result[j].level }
+  }
+
+  claim every row in result { row.time > 0 }
+
   // No level that's reached is left out.
   claim every moment in window.start..window.end {
     any row in result { row.level == load_at(@items, moment) }

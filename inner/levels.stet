@@ -19,6 +19,11 @@ pub fn time_at_each_level(profile: Profile, window: Span) -> List<LevelTime> {
     row.time == moments_at(profile, window.start, window.end, row.level)
   }
 
+  claim every j in 0..result.size {
+    every i in 0..j { result[i].level < result[j].level }
+  }
+
+  claim every row in result { row.time > 0 }
   claim every moment in window.start..window.end {
     any row in result { row.level == profile.at(moment) }
   }
@@ -29,6 +34,7 @@ pub fn time_at_each_level(profile: Profile, window: Span) -> List<LevelTime> {
   for done, step in steps {
     invariant reached == if done == 0 { window.start } else { steps[done - 1].end }
     invariant every i in 0..done { times.has(steps[i].level) }
+    invariant every _, time in times { time > 0 }
     invariant window.start <= reached <= window.end
     invariant every level: Int {
       (times.get(level) else 0) == moments_at(profile, window.start, reached, level)
@@ -48,7 +54,15 @@ pub fn time_at_each_level(profile: Profile, window: Span) -> List<LevelTime> {
 
   prove every moment in window.start..window.end { times.has(profile.at(moment)) }
   var rows = times.map((level, time) => LevelTime { level, time })
+  prove every level, _ in times {
+    any row in rows { row.level == level }
+  }
+
   rows.sort_by_int(row => row.level)
+  prove every level, _ in times {
+    any row in rows { row.level == level }
+  }
+
   rows
 }
 
