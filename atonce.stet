@@ -11,7 +11,7 @@ part capacity, overloads, openings, free
 
 import ./inner/items { blocks_of, held_by, held_profile, load_at }
 import ./inner/levels
-import ./inner/peaks { contributes, with_contributors }
+import ./inner/peaks { contributes, is_rising, with_contributors }
 import ./inner/profile { Builder, Profile, combine, is_staircase }
 import ./inner/spans { earliest, latest }
 import ./inner/stretches { are_apart, long_stretches_where, stretches_where }
@@ -144,13 +144,15 @@ pub fn Load.peaks(self, during: Span? = none, limit: Size? = none) -> List<Peak>
     }
   }
 
-  // A peak's contributors are exactly the items that have weight during it.
+  // A peak's contributors are exactly the items that have weight during it, in order and once each.
   claim every peak in result {
     every at: Size {
       peak.contributors.has(at)
         == (at < @items.size and contributes(@items[at], peak.start, peak.end))
     }
   }
+
+  claim every peak in result { is_rising(peak.contributors) }
 
   level = @highest_level(during)
   if level == 0 { return [] }
@@ -171,6 +173,8 @@ pub fn Load.contributors(self, during: Span) -> List<Size> {
   claim every at: Size {
     result.has(at) == (at < @items.size and contributes(@items[at], during.start, during.end))
   }
+
+  claim is_rising(result)
 
   var positions = List<Size>()
   for position, item in @items {

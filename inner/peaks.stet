@@ -18,6 +18,13 @@ pub fn contributes(item: Item, start: Int, end: Int) -> Bool {
   item.weight > 0 and max(item.start, start) < min(item.end, end)
 }
 
+// Whether the positions are in order, with no repeats.
+pub spec fn is_rising(positions: [Size]) -> Bool {
+  every j in 0..positions.size {
+    every i in 0..j { positions[i] < positions[j] }
+  }
+}
+
 // Each item searches for the steps that it overlaps. Scanning the items for each step would take
 // quadratic time when many short items tie for the peak.
 pub fn with_contributors(steps: [Step], items: [Item]) -> List<Peak> {
@@ -42,6 +49,8 @@ pub fn with_contributors(steps: [Step], items: [Item]) -> List<Peak> {
         == (at < items.size and contributes(items[at], peak.start, peak.end))
     }
   }
+
+  claim every peak in result { is_rising(peak.contributors) }
 
   var found = List.filled(steps.size, List<Size>())
   for position, item in items {
