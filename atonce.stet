@@ -48,6 +48,16 @@ pub fn Load.of(take items: List<Item>) -> Load fails LoadError {
 
   claim if succeeds { result.items == given }
 
+  // Bad items are always refused, even those that would count for nothing. This doesn't use
+  // is_valid, so that it checks that too.
+  claim if succeeds {
+    every item in given { item.start <= item.end and item.weight >= 0 }
+  }
+
+  claim if succeeds {
+    every moment: Int { load_at(given, moment) <= Int.max_value() }
+  }
+
   // Items are only refused for the reason that's given.
   claim if fails :ends_before_start(at) { at < given.size and given[at].end < given[at].start }
   claim if fails :negative_weight(at) { at < given.size and given[at].weight < 0 }

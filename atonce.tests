@@ -22,6 +22,17 @@ test "a change may be repeated, but not contradicted" {
   expect Capacity.changing(1, [change(4, -1)]) fails :negative_at(4)
 }
 
+test "a contradiction is refused wherever it is in the list, even at the ends of time" {
+  moment = each(earliest, 0, latest)
+  var changes: List<CapacityChange> = [change(moment, 2), change(7, 1), change(moment, 2)]
+  changes.insert(each(0..=3), change(moment, each(1, 3)))
+  expect Capacity.changing(each(1, 2), changes) fails :conflict_at(at) and at == moment
+}
+
+test "a negative level is refused, even if it would never be in force" {
+  expect Capacity.changing(1, [change(0, 2), change(latest, -1)]) fails :negative_at(latest)
+}
+
 test "a capacity can be fixed, or follow people's shifts" {
   expect levels_of(Capacity.fixed(3), [earliest, 0, latest - 1]) == [3, 3, 3]
   shifts = Load.of([Item { start: 0, end: 8 }, Item { start: 4, end: 12 }])

@@ -36,6 +36,13 @@ pub fn Capacity.changing(initial: Amount, changes: [CapacityChange]) -> Capacity
     every moment in earliest..latest { is_in_force(initial, changes, moment, result.at(moment)) }
   }
 
+  // A negative level is always refused, and so are two changes that disagree about a moment.
+  claim if succeeds {
+    every a in changes {
+      a.level >= 0 and every b in changes { a.from != b.from or a.level == b.level }
+    }
+  }
+
   // Changes are only refused for the reason that's given.
   claim if fails :negative_at(moment) {
     any change in changes { change.from == moment and change.level < 0 }
@@ -55,6 +62,12 @@ pub fn Capacity.changing(initial: Amount, changes: [CapacityChange]) -> Capacity
     invariant level == if done == 0 { initial } else { in_order[done - 1].level }
     invariant every moment in earliest..builder.reached {
       is_in_force(initial, changes, moment, builder.at(moment))
+    }
+
+    invariant every j in 0..done {
+      in_order[j].level >= 0 and every i in 0..j {
+        in_order[i].from != in_order[j].from or in_order[i].level == in_order[j].level
+      }
     }
 
     if change.level < 0 { fail :negative_at(change.from) }

@@ -30,6 +30,11 @@ test "a bad item is refused by its position" {
   expect "{atonce.LoadError.ends_before_start(1)}" == "item 1 ends before it starts"
 }
 
+test "a bad item is refused even if it would count for nothing" {
+  expect Load.of([Item { start: 2, end: 1, weight: 0 }]) fails :ends_before_start(0)
+  expect Load.of([Item { start: 1, end: 1, weight: -1 }]) fails :negative_weight(0)
+}
+
 test "times and weights can be as large as an Int, but a total can't be larger" {
   (low, high) = (Int.min_value(), Int.max_value())
   always_there = Item { start: low, end: high, weight: high }
