@@ -1,0 +1,29 @@
+// Each message comes from a real refusal, so these also check the position or moment that it names.
+
+import atonce { Capacity, CapacityChange, Item, Load }
+
+fn load_refusal(items: [Item]) -> Text {
+  _ = Load.of(items) catch e { return "{e}" }
+  "accepted"
+}
+
+fn capacity_refusal(changes: [CapacityChange]) -> Text {
+  _ = Capacity.changing(1, changes) catch e { return "{e}" }
+  "accepted"
+}
+
+test "a refused load says what's wrong, and with which item or at which moment" {
+  good = Item { start: -7, end: 5 }
+  expect load_refusal([good, Item { start: 9, end: 8 }]) == "item 1 ends before it starts"
+  expect load_refusal([good, good, Item { ..good, weight: -4 }]) == "item 2 has a negative weight"
+  expect load_refusal([good, Item { start: -3, end: 9, weight: Int.max_value() }])
+    == "the total weight at -3 doesn't fit in an Int"
+}
+
+test "a refused capacity says what's wrong, and from which moment" {
+  good = CapacityChange { from: 4, level: 2 }
+  expect capacity_refusal([good, CapacityChange { from: 9, level: -3 }])
+    == "the capacity from 9 is negative"
+  expect capacity_refusal([good, CapacityChange { ..good, level: 3 }])
+    == "there are two different capacities from 4"
+}
