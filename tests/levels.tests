@@ -22,7 +22,10 @@ test "a time can be longer than an Int can say" {
 
 test "times match the model" (drawn: List<Drawn>, a: Tick, b: Tick) {
   items = model.items_of(drawn)
-  levels = model.moments(between(a, b)).map(moment => model.level(items, moment)).sorted()
-  expect Load.of(items).time_at_each_level(between(a, b))
-    == levels.chunks_by(level => level).map(run => row(run[0], u64(run.size)))
+  expect Load.of(items).time_at_each_level(between(a, b)) == model.times(items, between(a, b))
+}
+
+test "without a window, only quiet time inside the extent counts" (drawn: List<Drawn>) {
+  items = model.items_of(drawn)
+  expect Load.of(items).time_at_each_level() == model.times(items, model.extent(items))
 }

@@ -1,7 +1,7 @@
 // A slow, plain version of the package, which looks at one moment at a time. It shares no logic
 // with the real one.
 
-import atonce { CapacityChange, Item, Span, Step }
+import atonce { CapacityChange, Item, LevelTime, Overload, Peak, Span, Step }
 
 // Generated times and weights are small, so that spans often overlap, touch and tie.
 pub type Tick = Int where 0 <= it <= 12
@@ -58,6 +58,42 @@ pub fn contributors(items: [Item], span: Span) -> List<Size> {
   }
 
   positions
+}
+
+// From the first moment that has any load to the last. The items have to be within the Ticks.
+pub fn extent(items: [Item]) -> Span {
+  loaded = moments(between(0, 12)).filter(moment => level(items, moment) > 0)
+  if loaded.is_empty() { between(0, 0) } else { between(loaded[0], loaded[loaded.size - 1] + 1) }
+}
+
+pub fn highest_level(items: [Item], window: Span) -> Int {
+  moments(window).map(moment => level(items, moment)).max() else 0
+}
+
+pub fn peaks(items: [Item], window: Span) -> List<Peak> {
+  highest = highest_level(items, window)
+  runs(window, moment => highest > 0 and level(items, moment) == highest).map(run => Peak {
+    start: run.start,
+    end: run.end,
+    level: highest,
+    contributors: contributors(items, run),
+  })
+}
+
+pub fn times(items: [Item], window: Span) -> List<LevelTime> {
+  moments(window)
+    .map(moment => level(items, moment))
+    .sorted()
+    .chunks_by(reached => reached)
+    .map(run => LevelTime { level: run[0], time: u64(run.size) })
+}
+
+pub fn overloads(items: [Item], window: Span, limit_at: fn(Int) -> Int) -> List<Overload> {
+  runs(window, moment => level(items, moment) > limit_at(moment)).map(run => {
+    excesses = moments(run).map(moment => level(items, moment) - limit_at(moment))
+    excess = excesses.max() else panic("a run is never empty")
+    Overload { start: run.start, end: run.end, excess }
+  })
 }
 
 pub type Limit = Int where 0 <= it <= 7

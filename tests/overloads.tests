@@ -27,12 +27,12 @@ test "an overload can be as large and as long as an Int allows" {
 
 test "overloads match the model" (drawn: List<Drawn>, limits: Limits, a: Tick, b: Tick) {
   (items, window) = (model.items_of(drawn), between(a, b))
-  expected = model
-    .runs(window, moment => model.level(items, moment) > limits.at(moment))
-    .map(run => {
-      excesses = model.moments(run).map(moment => model.level(items, moment) - limits.at(moment))
-      overload(run.start, run.end, excesses.max() else panic("a run is never empty"))
-    })
+  expect Load.of(items).overloads(limits.capacity(), window)
+    == model.overloads(items, window, moment => limits.at(moment))
+}
 
-  expect Load.of(items).overloads(limits.capacity(), window) == expected
+test "without a window, every overload is found" (drawn: List<Drawn>, limits: Limits) {
+  items = model.items_of(drawn)
+  expect Load.of(items).overloads(limits.capacity())
+    == model.overloads(items, between(-1, 13), moment => limits.at(moment))
 }

@@ -36,22 +36,19 @@ test "a window in which nothing happens has no peaks" {
 
 test "peaks match the model" (drawn: List<Drawn>, a: Tick, b: Tick, limit: Small) {
   (items, window) = (model.items_of(drawn), between(a, b))
-  steps = model.steps(items, window)
-  highest = steps.map(step => step.level).max() else 0
-  expected = steps
-    .filter(step => step.level == highest and highest > 0)
-    .map(
-      step => peak(
-        step.start,
-        step.end,
-        highest,
-        model.contributors(items, between(step.start, step.end)),
-      )
-    )
-
+  expected = model.peaks(items, window)
   load = Load.of(items)
-  expect load.highest_level(window) == highest
+  expect load.highest_level(window) == model.highest_level(items, window)
   expect load.peaks(window) == expected
   expect load.peaks(window, limit) == expected.first_items(limit)
   expect load.contributors(window) == model.contributors(items, window)
+}
+
+test "without a window, peaks are those of the whole extent" (drawn: List<Drawn>, limit: Small) {
+  items = model.items_of(drawn)
+  expected = model.peaks(items, model.extent(items))
+  load = Load.of(items)
+  expect load.highest_level() == model.highest_level(items, model.extent(items))
+  expect load.peaks() == expected
+  expect load.peaks(limit: limit) == expected.first_items(limit)
 }

@@ -49,6 +49,7 @@ test "steps match the model" (drawn: List<Drawn>, a: Tick, b: Tick) {
   load = Load.of(items)
   expect load.steps(between(a, b)) == model.steps(items, between(a, b))
   expect load.level_at(a) == model.level(items, a)
+  expect load.extent() == model.extent(items)
 
   padded = model.steps(items, between(-1, 13))
   expect load.steps() == if padded.size == 1 { [] } else { padded[1..padded.size - 1] }
