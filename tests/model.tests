@@ -1,7 +1,7 @@
 // A slow, plain version of the package, which looks at one moment at a time. It shares no logic
 // with the real one.
 
-import atonce { CapacityChange, Item, LevelTime, Overload, Peak, Span, Step }
+import atonce { Booking, CapacityChange, Item, LevelTime, Overload, Peak, Span, Step }
 
 // Generated times and weights are small, so that spans often overlap, touch and tie.
 pub type Tick = Int where 0 <= it <= 12
@@ -94,6 +94,19 @@ pub fn overloads(items: [Item], window: Span, limit_at: fn(Int) -> Int) -> List<
     excess = excesses.max() else panic("a run is never empty")
     Overload { start: run.start, end: run.end, excess }
   })
+}
+
+// Books the whole window, and looks for where that's within the limit.
+pub fn openings(
+  items: [Item],
+  booking: Booking,
+  window: Span,
+  limit_at: fn(Int) -> Int,
+) -> List<Span> {
+  booked = items
+    + [Item { start: window.start, end: window.end, weight: booking.weight, owner: booking.owner }]
+  runs(window, moment => level(booked, moment) <= limit_at(moment))
+    .filter(run => run.end - run.start >= booking.length)
 }
 
 pub type Limit = Int where 0 <= it <= 7

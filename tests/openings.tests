@@ -51,13 +51,9 @@ test "openings are where the model can add the booking" (
 ) {
   items = model.items_of(drawn)
   window = between(wanted.from, wanted.to)
-  booked = items + model.items_of([wanted])
-  expected = model
-    .runs(window, moment => model.level(booked, moment) <= limits.at(moment))
-    .filter(run => run.end - run.start >= length)
-
   booking = Booking { length, weight: wanted.weight, owner: model.owner_of(wanted.owner) }
-  expect Load.of(items).openings(limits.capacity(), booking, window) == expected
+  expect Load.of(items).openings(limits.capacity(), booking, window)
+    == model.openings(items, booking, window, moment => limits.at(moment))
 }
 
 test "taking openings one after another never makes an overload" (
