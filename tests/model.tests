@@ -35,9 +35,12 @@ pub fn moments(span: Span) -> List<Int> {
   List.filled_by(span.end - span.start, offset => span.start + offset)
 }
 
-pub fn level(items: [Item], moment: Int) -> Int {
+pub fn level(items: [Item], moment: Int) -> Int { Int(exact_level(items, moment)) }
+
+// The level, even where it's too large for an Int.
+pub fn exact_level(items: [Item], moment: Int) -> i128 {
   active = items.filter(item => item.start <= moment < item.end)
-  var total = active.filter(item => item.owner is none).sum(item => item.weight)
+  var total = active.filter(item => item.owner is none).sum(item => i128(item.weight))
   for name in names {
     total += active.filter(item => item.owner == name).map(item => item.weight).max() else 0
   }
@@ -105,7 +108,7 @@ pub fn openings(
 ) -> List<Span> {
   booked = items
     + [Item { start: window.start, end: window.end, weight: booking.weight, owner: booking.owner }]
-  runs(window, moment => level(booked, moment) <= limit_at(moment))
+  runs(window, moment => exact_level(booked, moment) <= limit_at(moment))
     .filter(run => run.end - run.start >= booking.length)
 }
 
