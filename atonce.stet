@@ -229,5 +229,8 @@ pub fn Load.time_at_each_level(self, during: Span? = none) -> List<LevelTime> {
     any row in result { row.level == load_at(@items, moment) }
   }
 
+  // The work depends on the steps in the window, and not on the rest of the load.
+  claim cost.steps() <= 400 + 400 * @steps(during).size
+
   levels.time_at_each_level(@profile, during else @extent())
 }
