@@ -1,0 +1,84 @@
+// Asks about narrow windows of a small load and of a large one, which should take about as long.
+// It compares the two, and sets no time of its own, so that a slow machine passes too.
+
+import atonce { Booking, Capacity, CapacityChange, Item, Load, Span }
+
+const period = 10
+
+// A search of the large load takes a few times as long, and a scan hundreds of times as long.
+const most_slowdown = 20
+
+// Every period is the same, so a window of one period has the same answers wherever it is.
+type Calendar { periods: Int, load: Load, changing: Capacity, shifts: Capacity }
+
+fn Calendar.new(periods: Int) -> Calendar {
+  starts = List.filled_by(periods, i => i * period)
+  items = starts.flat_map(start => [
+    Item { start, end: start + 6, owner: "{start % 70}" },
+    Item { start: start + 2, end: start + 4, weight: 2 },
+  ])
+  changes = starts.flat_map(from => [
+    CapacityChange { from, level: 2 },
+    CapacityChange { from: from + 8, level: 0 },
+  ])
+  shifts = starts.map(start => Item { start, end: start + 8, weight: 2 })
+
+  Calendar {
+    periods,
+    load: Load.of(items),
+    changing: Capacity.changing(0, changes),
+    shifts: Capacity.from_load(Load.of(shifts)),
+  }
+}
+
+// Times windows from the first period to the last. It keeps the best of a few rounds, since another
+// process may interrupt any one of them.
+fn time_of(calendar: Calendar, name: Str, is_right: fn(Calendar, Span) -> Bool) -> Duration {
+  var best = 24h
+  for _ in 0..7 {
+    started = Clock.monotonic()
+    for query in 0..200 {
+      start = query % 50 * (calendar.periods - 1) / 49 * period
+      if not is_right(calendar, Span { start, end: start + period }) {
+        panic("{name}: the answer from {start} is wrong")
+      }
+    }
+
+    best = min(best, Clock.monotonic() - started)
+  }
+
+  best
+}
+
+fn check(small: Calendar, large: Calendar, name: Str, is_right: fn(Calendar, Span) -> Bool) {
+  (quick, slow) = (time_of(small, name, is_right), time_of(large, name, is_right))
+  Console.print("{name}: {quick} on the small load, and {slow} on the large one")
+
+  // The extra millisecond is for calls that are too quick for the clock to measure.
+  if slow > quick * most_slowdown + 1ms { panic("{name} looks at more than its window") }
+}
+
+fn main() {
+  (small, large) = (Calendar.new(50), Calendar.new(200_000))
+  booking = Booking { length: 2 }
+
+  check(small, large, "extent", (calendar, day) => calendar.load.extent().end >= day.end - 4)
+  check(small, large, "level_at", (calendar, day) => calendar.load.level_at(day.start + 3) == 3)
+  check(small, large, "steps", (calendar, day) => calendar.load.steps(day).size == 4)
+  check(small, large, "highest_level", (calendar, day) => calendar.load.highest_level(day) == 3)
+  check(
+    small,
+    large,
+    "time_at_each_level",
+    (calendar, day) => calendar.load.time_at_each_level(day).size == 3,
+  )
+  check(small, large, "overloads", (calendar, day) => {
+    calendar.load.overloads(calendar.changing, day).size == 1
+      and calendar.load.overloads(calendar.shifts, day).size == 1
+  })
+
+  check(small, large, "openings", (calendar, day) => {
+    calendar.load.openings(calendar.changing, booking, day).size == 2
+      and calendar.load.openings(calendar.shifts, booking, day).size == 2
+  })
+}
