@@ -57,6 +57,21 @@ pub fn Load.free_throughout(self, participants: Set<Text>, during: Span) -> Set<
       == (participants.has(name) and every item in @items { not keeps_busy(item, name, during) })
   }
 
+  // That rule is worded as the code is. This one says it of moments, as free_stretches does.
+  claim every name in result {
+    every moment in during.start..during.end { not is_busy(@items, name, moment) }
+  }
+
+  claim every name in participants {
+    result.has(name) or any moment in during.start..during.end { is_busy(@items, name, moment) }
+  }
+
+  prove every name in participants {
+    every item in @items {
+      if keeps_busy(item, name, during) { is_busy(@items, name, max(item.start, during.start)) }
+    }
+  }
+
   var free = copy participants
   for item in @items {
     if item.owner is some(name) and max(item.start, during.start) < min(item.end, during.end) {

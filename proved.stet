@@ -1,5 +1,6 @@
-// This file is only here for its proofs. The first three laws check the definition of load that
-// the package's claims rest on. The last two rule out harm, in terms of the calls that users make.
+// This file is only here for its proofs. The first four laws check the definitions of load and room
+// that the package's claims rest on. The last two rule out harm, in terms of the calls that users
+// make.
 
 import ./atonce { Booking, Capacity, Item, Load, Span }
 import ./inner/items { held_by, load_at }
@@ -38,6 +39,25 @@ pub proof fn owners_add_up(items: [Item], name: Text, moment: Int) {
   }
 
   if items.size > 0 { owners_add_up(items[..items.size - 1], name, moment) }
+}
+
+// Having room for a booking means just that the load would be within capacity with it added. So the
+// claims on openings can't be met by being too cautious, any more than by being too bold.
+pub proof fn room_is_what_a_booking_needs(
+  load: Load,
+  capacity: Capacity,
+  booking: Booking,
+  slot: Span,
+  moment: Int,
+) {
+  spec booked = load.items
+    + [Item { start: slot.start, end: slot.end, weight: booking.weight, owner: booking.owner }]
+
+  require slot.start <= moment < slot.end
+
+  claim load.has_room(booking, capacity, moment) == (load_at(booked, moment) <= capacity.at(moment))
+
+  prove booked[..booked.size - 1] == load.items
 }
 
 // If no two items overlap, though they may touch, no peak is higher than one item alone.
