@@ -56,8 +56,6 @@ pub proof fn room_is_what_a_booking_needs(
   require slot.start <= moment < slot.end
 
   claim load.has_room(booking, capacity, moment) == (load_at(booked, moment) <= capacity.at(moment))
-
-  prove booked[..booked.size - 1] == load.items
 }
 
 // If no two items overlap, though they may touch, no peak is higher than one item alone.
