@@ -50,23 +50,33 @@ A moment is any Int, in a unit that you choose. A span includes its start but no
 
 `during` is a `Span`, and results are cut to fit it. The last three calls need one, and for the others it defaults to the load's extent. A `Span` can't end before it starts, and the numbers that you ask about, such as a booking's weight, are `Amount`s, which can't be negative. Making a bad one panics, so test outside input first.
 
-A load never changes, so after a booking, build a new one. That takes n log n time, or about half a second for a million items. `peaks`, `contributors`, the two calls about who is free, and `openings` for an owner each look at every item. The rest only look at the steps in their window.
+A load never changes, so after a booking, build a new one. That takes n log n time, or about half a second for a million items. `peaks`, `contributors`, the two calls about who is free, and `openings` for an owner each look at every item. The other queries search for their window, and only look at the steps in it.
 
 ## What's proved
-For all inputs:
+For all inputs, of every call that returns:
 - Each step's level is the total weight that's active at every moment of it, with an owner counted once. The steps cover their window with no gap or overlap, and adjacent ones differ.
-- A peak really has the window's highest load throughout, so a span that ends as another begins makes no false peak. Without a limit, no moment at that level is left out, unless the level is 0. A peak's contributors are exactly the items that have weight during it.
-- Every level that's reached is reported, and its time is the number of moments at that level.
-- No overload is missed or made up, and none is worse than its excess says.
+- Peaks, overloads, openings and free stretches come in order, with no repeats, and each is as long as it can be within its window.
+- A peak really has the window's highest load throughout, so a span that ends as another begins makes no false peak. If that level is 0 there are no peaks. Otherwise you get them all, or with a limit, exactly the first that many.
+- The contributors to a peak or a span are exactly the items that have weight during it, in order and once each.
+- The levels that are reported are exactly those that are reached, lowest first and once each. A level's time is the number of moments at that level.
+- No overload is missed or made up, and its excess is exactly how far above capacity it gets at its worst.
 - An opening is long enough, and booking any part of it leaves the load within capacity for the whole booking. Every slot that would do is inside an opening.
-- A free stretch is long enough, and has enough participants free at every moment. Every slot that would do is inside one. `free_throughout` returns exactly those who have no item during the span.
-- A changing capacity is always at the level of its latest change, or at its initial level before the first.
-- Items and capacity changes are only refused for the reason that's given, and no arithmetic overflows.
+- A free stretch is long enough, and has enough participants free at every moment. Every slot that would do is inside one. `free_throughout` returns exactly those who are free at every moment of the span.
+- A changing capacity is always at the level of its latest change, or at its initial level before the first. A fixed one never changes, and one that follows a load is always at that load's level.
+- Items are refused if and only if one ends before it starts or has a negative weight, or a total doesn't fit in an Int. Capacity changes are refused if and only if one is negative or two disagree about a moment. The reason that's given is a true one, though if there are several, it may be any of them. No arithmetic overflows.
+- `level_at` and `extent` take a small, bounded amount of work. For `steps`, `highest_level` and `time_at_each_level`, the bound only grows with the steps in the window, however large the load is. These bounds are on Stet's count of work, and not on time.
+
+The proofs rest on the definition of load in inner/items.stet, which proved.stet checks against simpler rules, and on the claims of Stet's standard library. They don't cover running out of memory.
+
+## What's checked at run time
+A `Span` that ends before it starts, or a negative `Amount`, panics as the caller makes it (tests/misuse.tests).
 
 ## What's only tested
-These are compared with a slow model that looks at one moment at a time (tests/model.tests):
-- Peaks, overloads, openings, free stretches and contributors come in order, with no repeats, and each stretch is as long as it can be.
-- An overload's excess is really reached, and a limit keeps the first peaks.
-- The levels' times come lowest first, with no level repeated and none that isn't reached.
+- `overloads`, and `openings` with no owner, only look at the steps in their window. test/narrow.stet fails if narrow queries are much slower on a large load than on a small one.
+- The speed of `Load.of` and of the calls that look at every item. test/large.stet runs them on a million items, in shapes that would make a careless version quadratic.
+- The wording of the five error messages (tests/messages.tests).
+- A load that's always 0 has the extent 0 to 0. The proof only says that it's empty.
 
-test/large.stet runs the calls on a million items. NOTES.md lists the choices that were made where SPEC.md is silent.
+The answers are also compared with a slow model that looks at one moment at a time (tests/model.tests). That's done with and without a window, against changing capacities and shifts, and on moments and weights from the whole range of an Int (tests/wide.tests).
+
+NOTES.md lists the choices that were made where SPEC.md is silent.
