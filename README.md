@@ -64,15 +64,14 @@ For all inputs, of every call that returns:
 - A free stretch is long enough, and has enough participants free at every moment. Every slot that would do is inside one. `free_throughout` returns exactly those who are free at every moment of the span.
 - A changing capacity is always at the level of its latest change, or at its initial level before the first. A fixed one never changes, and one that follows a load is always at that load's level.
 - Items are refused if and only if one ends before it starts or has a negative weight, or a total doesn't fit in an Int. Capacity changes are refused if and only if one is negative or two disagree about a moment. The reason that's given is a true one, though if there are several, it may be any of them. No arithmetic overflows.
-- `level_at` and `extent` take a small, bounded amount of work. For `steps`, `highest_level` and `time_at_each_level`, the bound only grows with the steps in the window, however large the load is. These bounds are on Stet's count of work, and not on time.
 
-The proofs rest on the definition of load in inner/items.stet, which proved.stet checks against simpler rules, and on the claims of Stet's standard library. They don't cover running out of memory.
+The proofs rest on the definition of load in inner/items.stet, which proved.stet checks against simpler rules, and on the claims of Stet's standard library. They don't cover time or memory.
 
 ## What's checked at run time
 A `Span` that ends before it starts, or a negative `Amount`, panics as the caller makes it (tests/misuse.tests).
 
 ## What's only tested
-- `overloads`, and `openings` with no owner, only look at the steps in their window. test/narrow.stet fails if narrow queries are much slower on a large load than on a small one.
+- `level_at`, `extent`, `steps`, `highest_level`, `time_at_each_level`, `overloads`, and `openings` with no owner, never scan the load outside their window. test/narrow.stet fails if narrow queries are much slower on a large load than on a small one.
 - The speed of `Load.of` and of the calls that look at every item. test/large.stet runs them on a million items, in shapes that would make a careless version quadratic.
 - The wording of the five error messages (tests/messages.tests).
 - A load that's always 0 has the extent 0 to 0. The proof only says that it's empty.

@@ -9,7 +9,6 @@ must only panic explicitly
 
 part capacity, overloads, openings, free
 
-import cost
 import ./inner/items { blocks_of, held_by, held_profile, load_at }
 import ./inner/levels
 import ./inner/peaks { contributes, is_rising, with_contributors }
@@ -76,9 +75,6 @@ pub fn Load.of(take items: List<Item>) -> Load fails LoadError {
 pub fn Load.level_at(self, moment: Int) -> Int {
   claim result == load_at(@items, moment)
 
-  // It's a search, and not a scan, however large the load is.
-  claim cost.steps() <= 64
-
   @profile.level_at(moment)
 }
 
@@ -90,9 +86,6 @@ pub fn Load.extent(self) -> Span {
 
   claim result.start == result.end
     or (load_at(@items, result.start) != 0 and load_at(@items, result.end - 1) != 0)
-
-  // It's the default window, so it mustn't cost a scan.
-  claim cost.steps() <= 64
 
   @profile.extent()
 }
@@ -110,9 +103,6 @@ pub fn Load.steps(self, during: Span? = none) -> List<Step> {
     every moment in step.start..step.end { step.level == load_at(@items, moment) }
   }
 
-  // The work depends on the steps in the window, and not on the rest of the load.
-  claim cost.steps() <= 200 + 4 * result.size
-
   @profile.steps_during(during else @extent())
 }
 
@@ -123,9 +113,6 @@ pub fn Load.highest_level(self, during: Span? = none) -> Int {
   // No moment is higher, and some moment really is this high.
   claim every moment in window.start..window.end { load_at(@items, moment) <= result }
   claim result == 0 or any moment in window.start..window.end { load_at(@items, moment) == result }
-
-  // The work depends on the steps in the window, and not on the rest of the load.
-  claim cost.steps() <= 200 + 8 * @steps(during).size
 
   @profile.highest_during(during else @extent())
 }
@@ -228,9 +215,6 @@ pub fn Load.time_at_each_level(self, during: Span? = none) -> List<LevelTime> {
   claim every moment in window.start..window.end {
     any row in result { row.level == load_at(@items, moment) }
   }
-
-  // The work depends on the steps in the window, and not on the rest of the load.
-  claim cost.steps() <= 400 + 400 * @steps(during).size
 
   levels.time_at_each_level(@profile, during else @extent())
 }

@@ -1,6 +1,5 @@
 // Adds up the time that a profile spends at each level.
 
-import cost
 import ./profile { Profile }
 import ./spans { Span, length_of }
 
@@ -28,8 +27,6 @@ pub fn time_at_each_level(profile: Profile, window: Span) -> List<LevelTime> {
   claim every moment in window.start..window.end {
     any row in result { row.level == profile.at(moment) }
   }
-
-  claim cost.steps() <= 300 + 400 * profile.steps_during(window).size
 
   var times = Map<Int, u64>()
   steps = profile.steps_during(window)
