@@ -33,11 +33,13 @@ fn Calendar.new(periods: Int) -> Calendar {
 
 // Times windows from the first period to the last. It keeps the best of a few rounds, since another
 // process may interrupt any one of them.
-fn time_of(calendar: Calendar, name: Str, is_right: fn(Calendar, Span) -> Bool) -> Duration {
+fn time_of(copies: [Calendar], name: Str, is_right: fn(Calendar, Span) -> Bool) -> Duration {
   var best = 24h
   for _ in 0..7 {
     started = Clock.monotonic()
     for query in 0..200 {
+      // With just one copy, the optimizer would move a call that has no window out of this loop.
+      calendar = copies[query % copies.size]
       start = query % 50 * (calendar.periods - 1) / 49 * period
       if not is_right(calendar, Span { start, end: start + period }) {
         panic("{name}: the answer from {start} is wrong")
@@ -50,7 +52,7 @@ fn time_of(calendar: Calendar, name: Str, is_right: fn(Calendar, Span) -> Bool) 
   best
 }
 
-fn check(small: Calendar, large: Calendar, name: Str, is_right: fn(Calendar, Span) -> Bool) {
+fn check(small: [Calendar], large: [Calendar], name: Str, is_right: fn(Calendar, Span) -> Bool) {
   (quick, slow) = (time_of(small, name, is_right), time_of(large, name, is_right))
   Console.print("{name}: {quick} on the small load, and {slow} on the large one")
 
@@ -59,7 +61,7 @@ fn check(small: Calendar, large: Calendar, name: Str, is_right: fn(Calendar, Spa
 }
 
 fn main() {
-  (small, large) = (Calendar.new(50), Calendar.new(200_000))
+  (small, large) = (List.filled(2, Calendar.new(50)), List.filled(2, Calendar.new(200_000)))
   booking = Booking { length: 2 }
 
   check(small, large, "extent", (calendar, day) => calendar.load.extent().end >= day.end - 4)
