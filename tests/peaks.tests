@@ -13,6 +13,12 @@ test "every stretch at the highest level is a peak, with its own contributors" {
   expect load.peaks(between(4, 6)) == [peak(4, 6, 1, [0])]
 }
 
+test "a limit that's larger than any list leaves nothing out" {
+  load = Load.of([Item { start: 0, end: 1 }, Item { start: 2, end: 3 }])
+  limit = each(3, Int.max_value())
+  expect load.peaks(limit: limit) == [peak(0, 1, 1, [0]), peak(2, 3, 1, [1])]
+}
+
 test "a handover isn't a peak of two" {
   load = Load.of([Item { start: 0, end: 5 }, Item { start: 5, end: 9 }, Item { start: 5, end: 5 }])
   expect load.peaks() == [peak(0, 9, 1, [0, 1])]
