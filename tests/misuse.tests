@@ -24,6 +24,7 @@ test "an amount can be 0, but it can't be negative" {
   amount = each(-1, 0)
   (day, room, team) = (between(0, 9), Capacity.fixed(1), Set.of(model.names))
   refused = [
+    panics(() => load().peaks(limit: amount).size),
     panics(() => load().overloads(Capacity.fixed(amount)).size),
     panics(() => load().openings(room, Booking { length: amount }, day).size),
     panics(() => load().openings(room, Booking { length: 1, weight: amount }, day).size),
@@ -31,5 +32,5 @@ test "an amount can be 0, but it can't be negative" {
     panics(() => load().free_stretches(team, 1, day, length: amount).size),
   ]
 
-  expect refused == [amount < 0; 5]
+  expect refused == [amount < 0; 6]
 }

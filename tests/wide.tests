@@ -161,3 +161,14 @@ test "wide free stretches match the model" (
     model.names.filter(name => model.moments(ticks).all(tick => model.is_free(items, name, tick)))
   )
 }
+
+// The tests above draw weights and lengths from the whole range, and this draws the counts.
+test "a count that's asked for can be any amount" (drawn: List<Drawn>, count: Amount) {
+  (items, window) = (model.items_of(drawn), between(0, 12))
+  (load, people) = (Load.of(items), Set.of(model.names))
+  peaks = model.peaks(items, window)
+
+  expect load.peaks(window, limit: count) == peaks[..min(count, peaks.size)]
+  expect load.free_stretches(people, needed: count, during: window)
+    == model.runs(window, tick => people.count(name => model.is_free(items, name, tick)) >= count)
+}
