@@ -120,7 +120,7 @@ pub fn Load.highest_level(self, during: Span? = none) -> Int {
 // Returns the stretches of a window that are at its highest level, in order, or none of them if
 // that's 0. Each lists its contributors, so if a large load often ties for its peak, as a full car
 // park does, give a limit to get just the first few.
-pub fn Load.peaks(self, during: Span? = none, limit: Size? = none) -> List<Peak> {
+pub fn Load.peaks(self, during: Span? = none, limit: Amount? = none) -> List<Peak> {
   spec window = during else @extent()
   spec highest = @highest_level(during)
 
