@@ -24,6 +24,14 @@ test "who is free can change during a stretch" {
   expect diary().free_throughout(team, between(5, 10)).keys().sorted() == ["ann", "cy"]
 }
 
+test "those who are free stay in the order given, whatever order the items are in" {
+  rota: Set<Text> = Set.of(["ann", "bo", "cy", "di"])
+  (ann, bo) = (Item { start: 0, end: 9, owner: "ann" }, Item { start: 0, end: 9, owner: "bo" })
+  expect Load.of([ann]).free_throughout(rota, between(0, 5)).keys() == ["bo", "cy", "di"]
+  expect Load.of(each([ann, bo], [bo, ann])).free_throughout(rota, between(0, 5)).keys()
+    == ["cy", "di"]
+}
+
 test "needing nobody always works, and needing more than everyone never does" {
   expect diary().free_stretches(Set(), 0, between(0, 10)) == [between(0, 10)]
   expect diary().free_stretches(team, each(4, Int.max_value()), between(0, 10)) == []
