@@ -66,6 +66,9 @@ pub fn Load.free_throughout(self, participants: Set<Text>, during: Span) -> Set<
     result.has(name) or any moment in during.start..during.end { is_busy(@items, name, moment) }
   }
 
+  // They stay in the caller's order, so the order of the items makes no difference.
+  claim result.keys() == participants.keys().filter(name => result.has(name))
+
   prove every name in participants {
     every item in @items {
       if keeps_busy(item, name, during) { is_busy(@items, name, max(item.start, during.start)) }

@@ -21,7 +21,7 @@ test "only participants count, and each counts as one whatever their items weigh
 test "who is free can change during a stretch" {
   expect diary().free_stretches(team, 2, between(0, 10)) == [between(0, 10)]
   expect diary().free_throughout(team, between(0, 10)).keys() == ["cy"]
-  expect diary().free_throughout(team, between(5, 10)).keys().sorted() == ["ann", "cy"]
+  expect diary().free_throughout(team, between(5, 10)).keys() == ["ann", "cy"]
 }
 
 test "those who are free stay in the order given, whatever order the items are in" {
@@ -53,8 +53,6 @@ test "free stretches match the model" (
 
   load = Load.of(items)
   expect load.free_stretches(people, needed, window, length) == expected
-  expect load.free_throughout(people, window) == Set.of(
-    people.keys()
-      .filter(name => model.moments(window).all(moment => model.is_free(items, name, moment)))
-  )
+  expect load.free_throughout(people, window).keys() == people.keys()
+    .filter(name => model.moments(window).all(moment => model.is_free(items, name, moment)))
 }
