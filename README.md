@@ -46,7 +46,7 @@ A moment is any Int, in a unit that you choose. A span includes its start but no
 | `load.overloads(capacity, during)` | Each stretch above capacity, with its worst excess. |
 | `load.openings(capacity, booking, during)` | Each stretch that can take a `Booking`, which has a `length`, a `weight` and an optional `owner`. It fits anywhere inside one. |
 | `load.free_stretches(participants, needed, during, length)` | Each stretch in which at least `needed` of these owners are free at every moment. They may not be the same ones throughout. |
-| `load.free_throughout(participants, during)` | Those who are free for the whole of a span, as a meeting needs. |
+| `load.free_throughout(participants, during)` | Those who are free for the whole of a span, as a meeting needs, in the order given. |
 
 `during` is a `Span`, and results are cut to fit it. The last three calls need one, and for the others it defaults to the load's extent. A `Span` can't end before it starts, and the numbers that you ask about, such as a booking's weight, are `Amount`s, which can't be negative. Making a bad one panics, so test outside input first.
 
@@ -61,7 +61,7 @@ For all inputs, of every call that returns:
 - The levels that are reported are exactly those that are reached, lowest first and once each. A level's time is the number of moments at that level.
 - No overload is missed or made up, and its excess is exactly how far above capacity it gets at its worst.
 - An opening is long enough, and booking any part of it leaves the load within capacity for the whole booking. Every slot that would do is inside an opening.
-- A free stretch is long enough, and has enough participants free at every moment. Every slot that would do is inside one. `free_throughout` returns exactly those who are free at every moment of the span.
+- A free stretch is long enough, and has enough participants free at every moment. Every slot that would do is inside one. `free_throughout` returns exactly those who are free at every moment of the span, in the order given.
 - A changing capacity is always at the level of its latest change, or at its initial level before the first. A fixed one never changes, and one that follows a load is always at that load's level.
 - Items are refused if and only if one ends before it starts or has a negative weight, or a total doesn't fit in an Int. Capacity changes are refused if and only if one is negative or two disagree about a moment. The reason that's given is a true one, though if there are several, it may be any of them. No arithmetic overflows.
 

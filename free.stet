@@ -50,7 +50,7 @@ pub fn Load.free_stretches(
   long_stretches_where(everyone, busy, during, length, (all, taken) => all - taken >= needed)
 }
 
-// Returns the participants who are free for the whole of a span.
+// Returns the participants who are free for the whole of a span, in the order given.
 pub fn Load.free_throughout(self, participants: Set<Text>, during: Span) -> Set<Text> {
   claim every name: Text {
     result.has(name)
@@ -75,13 +75,21 @@ pub fn Load.free_throughout(self, participants: Set<Text>, during: Span) -> Set<
     }
   }
 
-  var free = copy participants
-  for item in @items {
+  var busy = Set<Text>()
+  for done, item in @items {
+    invariant every name: Text {
+      busy.has(name) == any seen in @items[..done] { keeps_busy(seen, name, during) }
+    }
+
     if item.owner is some(name) and max(item.start, during.start) < min(item.end, during.end) {
-      _ = free.swap_remove(name)
+      busy.add(name)
     }
   }
 
+  names = participants.keys().filter(name => not busy.has(name))
+  free = Set.of(names)
+  prove free.keys() == names
+  proof filter_same(participants.keys(), name => not busy.has(name), name => free.has(name))
   free
 }
 
