@@ -83,4 +83,9 @@ fn main() {
     calendar.load.openings(calendar.changing, booking, day).size == 2
       and calendar.load.openings(calendar.shifts, booking, day).size == 2
   })
+
+  check(small, large, "contributors", (calendar, day) => {
+    overload = calendar.load.overloads(calendar.changing, day)[0]
+    calendar.load.contributors(Span { start: overload.start, end: overload.end }).size == 2
+  })
 }
