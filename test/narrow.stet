@@ -23,9 +23,12 @@ fn Calendar.new(periods: Int) -> Calendar {
   ])
   shifts = starts.map(start => Item { start, end: start + 8, weight: 2 })
 
+  // One item that's in every window mustn't make a search look at all that start after it.
+  away = Item { start: 0, end: periods * period, weight: 0, owner: "away" }
+
   Calendar {
     periods,
-    load: Load.of(items),
+    load: Load.of(items + [away]),
     changing: Capacity.changing(0, changes),
     shifts: Capacity.from_load(Load.of(shifts)),
   }
@@ -87,5 +90,22 @@ fn main() {
   check(small, large, "contributors", (calendar, day) => {
     overload = calendar.load.overloads(calendar.changing, day)[0]
     calendar.load.contributors(Span { start: overload.start, end: overload.end }).size == 2
+  })
+
+  check(small, large, "peaks", (calendar, day) => {
+    calendar.load.peaks(day).map(peak => peak.contributors.size) == [2]
+  })
+
+  check(small, large, "openings for an owner", (calendar, day) => {
+    calendar.load.openings(calendar.changing, Booking { ..booking, owner: "0" }, day).size == 2
+  })
+
+  team = Set.of(List.filled_by(7, i => "{i * period}"))
+  check(small, large, "free_throughout", (calendar, day) => {
+    calendar.load.free_throughout(team, day).size == team.size - 1
+  })
+
+  check(small, large, "free_stretches", (calendar, day) => {
+    calendar.load.free_stretches(team, team.size, day) == [Span { ..day, start: day.start + 6 }]
   })
 }
