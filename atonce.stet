@@ -9,9 +9,10 @@ must only panic explicitly
 
 part capacity, overloads, openings, free
 
+import ./inner/index { is_rising }
 import ./inner/items { blocks_of, held_by, held_profile, load_at }
 import ./inner/levels
-import ./inner/peaks { contributes, is_rising, with_contributors }
+import ./inner/peaks { contributes, with_contributors }
 import ./inner/profile { Builder, Profile, combine, is_staircase }
 import ./inner/spans { earliest, latest }
 import ./inner/stretches { are_apart, long_stretches_where, stretches_where }

@@ -1,5 +1,6 @@
 // Finds the items behind each of a load's peaks.
 
+import ./index { is_rising }
 import ./items { Item }
 import ./spans { Step }
 
@@ -16,13 +17,6 @@ pub fn contributes(item: Item, start: Int, end: Int) -> Bool {
   }
 
   item.weight > 0 and max(item.start, start) < min(item.end, end)
-}
-
-// Whether the positions are in order, with no repeats.
-pub spec fn is_rising(positions: [Size]) -> Bool {
-  every j in 0..positions.size {
-    every i in 0..j { positions[i] < positions[j] }
-  }
 }
 
 // Each item searches for the steps that it overlaps. Scanning the items for each step would take

@@ -1,0 +1,112 @@
+// Finds the items that overlap a span, without looking at all the others.
+
+import ./items { Item }
+import ./spans { Span }
+
+// An item's times, and its position in the caller's list.
+data Entry { start: Int, end: Int, position: Size }
+
+fn Entry.overlaps(self, span: Span) -> Bool { max(@start, span.start) < min(@end, span.end) }
+
+// The entries are sorted by their starts. Each is the last of a block, and its reach is the latest
+// end in that block, so a search can skip a block that's over before its span begins.
+pub type Index { entries: List<Entry>, reaches: List<Int> }
+  claim @reaches.size == @entries.size
+  claim every j in 0..@entries.size {
+    every i in 0..j {
+      @entries[i].start <= @entries[j].start and @entries[i].position != @entries[j].position
+    }
+  }
+
+  claim every last in 0..@entries.size {
+    every i in block_start(last)..=last { @entries[i].end <= @reaches[last] }
+  }
+
+// Blocks nest as in a Fenwick tree: every second one has at least 2 entries, every fourth at least
+// 4, and so on. So any run of entries can be skipped in a few steps.
+fn block_start(last: Size) -> Size {
+  claim result <= last
+
+  last & (last + 1)
+}
+
+// Whether there's an entry for each of the items, and for nothing else.
+pub spec fn Index.is_of(self, items: [Item]) -> Bool {
+  (every entry in @entries {
+    entry.position < items.size
+      and entry.start == items[entry.position].start
+      and entry.end == items[entry.position].end
+  })
+    and every at in 0..items.size {
+      any entry in @entries { entry.position == at }
+    }
+}
+
+pub fn Index.of(items: [Item]) -> Index {
+  claim result.is_of(items)
+
+  var entries = List.filled_by(items.size, position => Entry {
+    start: items[position].start,
+    end: items[position].end,
+    position,
+  })
+
+  entries.sort_by_int(entry => entry.start)
+  Index { reaches: List.filled_by(entries.size, last => reach_of(entries, last)), entries }
+}
+
+fn reach_of(entries: [Entry], last: Size) -> Int {
+  require last < entries.size
+  claim every i in block_start(last)..=last { entries[i].end <= result }
+
+  var reach = entries[last].end
+  for i in block_start(last)..last { reach = max(reach, entries[i].end) }
+  reach
+}
+
+// Whether the positions are in order, with no repeats.
+pub spec fn is_rising(positions: [Size]) -> Bool {
+  every j in 0..positions.size {
+    every i in 0..j { positions[i] < positions[j] }
+  }
+}
+
+// Returns the positions of the items that share a moment with a span, in order.
+pub fn Index.overlapping(self, items: [Item], span: Span) -> List<Size> {
+  proved require @is_of(items)
+  claim every at: Size {
+    result.has(at)
+      == (at < items.size and max(items[at].start, span.start) < min(items[at].end, span.end))
+  }
+
+  claim is_rising(result)
+  claim terminates
+
+  var found = List<Size>()
+  var left = @entries.partition_point(entry => entry.start < span.end)
+  while left > 0 {
+    invariant left <= @entries.size
+    invariant every at in found {
+      any i in left..@entries.size { @entries[i].position == at and @entries[i].overlaps(span) }
+    }
+
+    invariant every i in left..@entries.size {
+      if @entries[i].overlaps(span) { found.has(@entries[i].position) }
+    }
+
+    invariant found.all_distinct(at => at)
+
+    last = left - 1
+    if @reaches[last] <= span.start {
+      left = block_start(last)
+      continue
+    }
+
+    entry = @entries[last]
+    if entry.overlaps(span) { found.push(entry.position) }
+    left = last
+  }
+
+  found.sort_by_int(position => position)
+  found
+}
