@@ -9,10 +9,10 @@ must only panic explicitly
 
 part capacity, overloads, openings, free
 
-import ./inner/index { is_rising }
+import ./inner/index { Index, is_rising }
 import ./inner/items { blocks_of, held_by, held_profile, load_at }
 import ./inner/levels
-import ./inner/peaks { contributes, with_contributors }
+import ./inner/peaks { contributes }
 import ./inner/profile { Builder, Profile, combine, is_staircase }
 import ./inner/spans { earliest, latest }
 import ./inner/stretches { are_apart, long_stretches_where, stretches_where }
@@ -39,7 +39,8 @@ LoadError is Shown {
 }
 
 // How much is happening at each moment. It never changes once it's built.
-pub type Load { pub readonly items: List<Item>, profile: Profile }
+pub type Load { pub readonly items: List<Item>, profile: Profile, index: Index }
+  claim @index.is_of(@items)
   claim every item in @items { item.is_valid() }
   claim every moment in earliest..latest { @profile.at(moment) == load_at(@items, moment) }
 
@@ -69,7 +70,7 @@ pub fn Load.of(take items: List<Item>) -> Load fails LoadError {
   }
 
   profile = sweep.add_up(blocks_of(items)) catch e { fail :too_heavy_at(e.moment) }
-  Load { items, profile }
+  Load { index: Index.of(items), items, profile }
 }
 
 // Returns the total weight that's active at a moment.
@@ -175,11 +176,16 @@ pub fn Load.peaks(self, during: Span? = none, limit: Amount? = none) -> List<Pea
   }
 
   if limit is some(count) { tops.truncate(count) }
-  with_contributors(tops, @items)
+  tops.map(top => Peak {
+    start: top.start,
+    end: top.end,
+    level,
+    contributors: @contributors(Span { start: top.start, end: top.end }),
+  })
 }
 
 // Returns the positions of the items that have weight at some moment of a span, in order. That
-// includes an item that's hidden by a heavier one of the same owner. It looks at every item.
+// includes an item that's hidden by a heavier one of the same owner.
 pub fn Load.contributors(self, during: Span) -> List<Size> {
   claim every at: Size {
     result.has(at) == (at < @items.size and contributes(@items[at], during.start, during.end))
@@ -187,12 +193,7 @@ pub fn Load.contributors(self, during: Span) -> List<Size> {
 
   claim is_rising(result)
 
-  var positions = List<Size>()
-  for position, item in @items {
-    if contributes(item, during.start, during.end) { positions.push(position) }
-  }
-
-  positions
+  @index.overlapping(@items, during).filter(at => contributes(@items[at], during.start, during.end))
 }
 
 // Returns each level that's reached in a window, lowest first, with the time that's spent there.

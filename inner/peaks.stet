@@ -1,8 +1,6 @@
-// Finds the items behind each of a load's peaks.
+// A load's peaks, and which items count as being behind one.
 
-import ./index { is_rising }
 import ./items { Item }
-import ./spans { Step }
 
 // A stretch at the highest level. Its contributors are the positions, in order, of the items that
 // have weight at some moment of it.
@@ -17,47 +15,4 @@ pub fn contributes(item: Item, start: Int, end: Int) -> Bool {
   }
 
   item.weight > 0 and max(item.start, start) < min(item.end, end)
-}
-
-// Each item searches for the steps that it overlaps. Scanning the items for each step would take
-// quadratic time when many short items tie for the peak.
-pub fn with_contributors(steps: [Step], items: [Item]) -> List<Peak> {
-  proved require every j in 0..steps.size {
-    every i in 0..j { steps[i].end <= steps[j].start }
-  }
-
-  claim result.size == steps.size
-  claim every i, peak in result {
-    peak.start == steps[i].start and peak.end == steps[i].end and peak.level == steps[i].level
-  }
-
-  claim every moment: Int {
-    if any step in steps { step.start <= moment < step.end } {
-      any peak in result { peak.start <= moment < peak.end }
-    }
-  }
-
-  claim every peak in result {
-    every at: Size {
-      peak.contributors.has(at)
-        == (at < items.size and contributes(items[at], peak.start, peak.end))
-    }
-  }
-
-  claim every peak in result { is_rising(peak.contributors) }
-
-  var found = List.filled(steps.size, List<Size>())
-  for position, item in items {
-    if not contributes(item, item.start, item.end) { continue }
-    first = steps.partition_point(step => step.end <= item.start)
-    past = steps.partition_point(step => step.start < item.end)
-    for next in first..past { found[next].push(position) }
-  }
-
-  List.filled_by(steps.size, i => Peak {
-    start: steps[i].start,
-    end: steps[i].end,
-    level: steps[i].level,
-    contributors: found[i],
-  })
 }

@@ -28,10 +28,15 @@ fn check(name: Str, expected: Expected, item_at: fn(Int) -> Item) {
   window = load.extent()
   capacity =
     Capacity.changing(0, List.filled_by(count, i => CapacityChange { from: 2 * i, level: i % 3 }))
-  over = load.overloads(capacity).sum(overload => overload.end - overload.start)
+  overloads =
+    load.overloads(capacity).map(overload => Span { start: overload.start, end: overload.end })
   open = time_in(load.openings(capacity, Booking { length: 1, weight: 0, owner: "0" }, window))
-  if over + open != window.end - window.start {
+  if time_in(overloads) + open != window.end - window.start {
     panic("{name}: overloads and openings don't fill the window")
+  }
+
+  if overloads.any(overload => load.contributors(overload).is_empty()) {
+    panic("{name}: nobody is behind an overload")
   }
 
   times = load.time_at_each_level()
