@@ -50,7 +50,7 @@ A moment is any Int, in a unit that you choose. A span includes its start but no
 
 `during` is a `Span`, and results are cut to fit it. The last three calls need one, and for the others it defaults to the load's extent. A `Span` can't end before it starts, and the numbers that you ask about, such as a booking's weight, are `Amount`s, which can't be negative. Making a bad one panics, so test outside input first.
 
-A load never changes, so after a booking, build a new one. That takes n log n time, or about half a second for a million items. `peaks`, `contributors`, the two calls about who is free, and `openings` for an owner each look at every item. The other queries search for their window, and only look at the steps in it.
+A load never changes, so after a booking, build a new one. That takes n log n time, or about half a second for a million items. A query searches for its window, and only looks at the steps and items in it, so it's fine to ask about each day or each overload in turn.
 
 ## What's proved
 For all inputs, of every call that returns:
@@ -71,8 +71,8 @@ The proofs rest on the definition of load in inner/items.stet, which proved.stet
 A `Span` that ends before it starts, or a negative `Amount`, panics as the caller makes it (tests/misuse.tests).
 
 ## What's only tested
-- `level_at`, `extent`, `steps`, `highest_level`, `time_at_each_level`, `overloads`, and `openings` with no owner, never scan the load outside their window. test/narrow.stet fails if narrow queries are much slower on a large load than on a small one.
-- The speed of `Load.of` and of the calls that look at every item. test/large.stet runs them on a million items, in shapes that would make a careless version quadratic.
+- No query scans the load outside its window. test/narrow.stet fails if narrow queries are much slower on a large load than on a small one.
+- The speed of `Load.of` and of queries about a whole load. test/large.stet runs them on a million items, in shapes that would make a careless version quadratic.
 - The wording of the five error messages (tests/messages.tests).
 - A load that's always 0 has the extent 0 to 0. The proof only says that it's empty.
 

@@ -10,7 +10,7 @@ must only panic explicitly
 part capacity, overloads, openings, free
 
 import ./inner/index { Index, is_rising }
-import ./inner/items { blocks_of, held_by, held_profile, load_at }
+import ./inner/items { blocks_of, held_by, held_profile, load_at, only_active_items_hold }
 import ./inner/levels
 import ./inner/peaks { contributes }
 import ./inner/profile { Builder, Profile, combine, is_staircase }
@@ -194,6 +194,18 @@ pub fn Load.contributors(self, during: Span) -> List<Size> {
   claim is_rising(result)
 
   @index.overlapping(@items, during).filter(at => contributes(@items[at], during.start, during.end))
+}
+
+// Returns the items that overlap a span, which are all that a question about it depends on.
+fn Load.items_during(self, during: Span) -> List<Item> {
+  claim every item in result { @items.has(item) }
+  claim every item in @items {
+    if max(item.start, during.start) < min(item.end, during.end) { result.has(item) }
+  }
+
+  claim every item in result { max(item.start, during.start) < min(item.end, during.end) }
+
+  @index.overlapping(@items, during).map(at => @items[at])
 }
 
 // Returns each level that's reached in a window, lowest first, with the time that's spent there.

@@ -45,7 +45,16 @@ pub fn Load.free_stretches(
   // longer slot would have to be inside another.
   claim are_apart(result)
 
-  busy = busy_profile(@items, participants)
+  nearby = @items_during(during)
+  prove every moment in during.start..during.end {
+    busy_count(nearby, participants, moment) == busy_count(@items, participants, moment)
+  } by {
+    prove every name: Text {
+      is_busy(nearby, name, moment) == is_busy(@items, name, moment)
+    }
+  }
+
+  busy = busy_profile(nearby, participants)
   everyone = Builder.new().finish(participants.size)
   long_stretches_where(everyone, busy, during, length, (all, taken) => all - taken >= needed)
 }
@@ -75,17 +84,7 @@ pub fn Load.free_throughout(self, participants: Set<Text>, during: Span) -> Set<
     }
   }
 
-  var busy = Set<Text>()
-  for done, item in @items {
-    invariant every name: Text {
-      busy.has(name) == any seen in @items[..done] { keeps_busy(seen, name, during) }
-    }
-
-    if item.owner is some(name) and max(item.start, during.start) < min(item.end, during.end) {
-      busy.add(name)
-    }
-  }
-
+  busy = Set.of(@items_during(during).filter_map(item => item.owner))
   names = participants.keys().filter(name => not busy.has(name))
   free = Set.of(names)
   prove free.keys() == names

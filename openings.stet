@@ -36,7 +36,7 @@ pub fn Load.openings(self, capacity: Capacity, booking: Booking, during: Span) -
 
   // The booking takes over what its owner already holds, up to its own weight. The rest of the load
   // has to fit beside it.
-  held = held_profile(@items, booking.owner)
+  held = @held_during(booking.owner, during)
   rest = combine(@profile, held, during, (level, own) => max(level - min(own, booking.weight), 0))
 
   // That's the same test as adding the booking to the load, but it can't overflow.
@@ -52,4 +52,21 @@ pub fn Load.openings(self, capacity: Capacity, booking: Booking, during: Span) -
     booking.length,
     (level, limit) => level <= limit - booking.weight,
   )
+}
+
+// Returns a profile that's the load of one owner alone, though only inside a window.
+fn Load.held_during(self, owner: Text?, during: Span) -> Profile {
+  claim every moment in during.start..during.end {
+    result.at(moment) == held_by(@items, owner, moment)
+  }
+
+  name = owner else return Builder.new().finish(0)
+  nearby = @items_during(during)
+  prove every moment in during.start..during.end {
+    held_by(nearby, owner, moment) == held_by(@items, owner, moment)
+  } by {
+    only_active_items_hold(@items, nearby, owner, moment)
+  }
+
+  held_profile(nearby, name)
 }

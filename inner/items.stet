@@ -27,6 +27,33 @@ pub spec fn held_by(items: [Item], owner: Text?, moment: Int) -> Int {
   }
 }
 
+// What an owner holds only depends on which items are active, so the others can be left out.
+pub proof fn only_active_items_hold(items: [Item], kept: [Item], owner: Text?, moment: Int) {
+  require every item in kept { items.has(item) }
+  require every item in items {
+    if item.start <= moment < item.end { kept.has(item) }
+  }
+
+  claim held_by(kept, owner, moment) == held_by(items, owner, moment)
+
+  held_is_heaviest(items, owner, moment)
+  held_is_heaviest(kept, owner, moment)
+}
+
+proof fn held_is_heaviest(items: [Item], owner: Text?, moment: Int) {
+  spec held = held_by(items, owner, moment)
+
+  claim every item in items {
+    if owner is not none and item.owner == owner { item.weight_at(moment) <= held }
+  }
+
+  claim held == 0
+    or (owner is not none
+      and any item in items { item.owner == owner and item.weight_at(moment) == held })
+
+  if items.size > 0 { held_is_heaviest(items[..items.size - 1], owner, moment) }
+}
+
 // The total weight that's active at a moment. Each item adds what it weighs beyond what its owner
 // already holds, so an owner's items add up to the heaviest of them.
 pub spec fn load_at(items: [Item], moment: Int) -> Int {
@@ -81,12 +108,11 @@ spec fn outlines_at(groups: [List<Step>], moment: Int) -> Int {
   groups.sum(group => highest_at(group, moment))
 }
 
-// Returns the load of one owner alone, which is always 0 if there's no owner.
-pub fn held_profile(items: [Item], owner: Text?) -> Profile {
+// Returns the load of one owner alone.
+pub fn held_profile(items: [Item], owner: Text) -> Profile {
   proved require every item in items { item.is_valid() }
   claim every moment in earliest..latest { result.at(moment) == held_by(items, owner, moment) }
 
-  if owner is none { return outline([]) }
   var blocks = List<Step>()
   for item in items {
     if item.owner == owner and item.start < item.end {
