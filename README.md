@@ -55,6 +55,7 @@ A load never changes, so after a booking, build a new one. That takes n log n ti
 ## What's proved
 For all inputs, of every call that returns:
 - Each step's level is the total weight that's active at every moment of it, with an owner counted once. The steps cover their window with no gap or overlap, and adjacent ones differ.
+- The extent is the shortest span outside which the level is 0, or 0 to 0 if it's always 0.
 - Peaks, overloads, openings and free stretches come in order, with no repeats, and each is as long as it can be within its window.
 - A peak really has the window's highest load throughout, so a span that ends as another begins makes no false peak. If that level is 0 there are no peaks. Otherwise you get them all, or with a limit, exactly the first that many.
 - The contributors to a peak or a span are exactly the items that have weight during it, in order and once each.
@@ -74,7 +75,6 @@ A `Span` that ends before it starts, or a negative `Amount`, panics as the calle
 - No query scans the load outside its window. test/narrow.stet fails if narrow queries are much slower on a large load than on a small one.
 - The speed of `Load.of` and of queries about a whole load. test/large.stet runs them on a million items, in shapes that would make a careless version quadratic.
 - The wording of the five error messages (tests/messages.tests).
-- A load that's always 0 has the extent 0 to 0. The proof only says that it's empty.
 
 The answers are also compared with a slow model that looks at one moment at a time (tests/model.tests). That's done with and without a window, against changing capacities and shifts, and on moments and weights from the whole range of an Int (tests/wide.tests).
 

@@ -86,7 +86,7 @@ pub fn Load.extent(self) -> Span {
     result.start <= moment < result.end or load_at(@items, moment) == 0
   }
 
-  claim result.start == result.end
+  claim result == Span { start: 0, end: 0 }
     or (load_at(@items, result.start) != 0 and load_at(@items, result.end - 1) != 0)
 
   @profile.extent()

@@ -2,7 +2,7 @@
 // that the package's claims rest on. The last two rule out harm, in terms of the calls that users
 // make.
 
-import ./atonce { Booking, Capacity, Item, Load, Span }
+import ./atonce { Amount, Booking, Capacity, Item, Load, Span }
 import ./inner/items { held_by, load_at }
 
 // Items with no owner simply add up.
@@ -59,7 +59,7 @@ pub proof fn room_is_what_a_booking_needs(
 }
 
 // If no two items overlap, though they may touch, no peak is higher than one item alone.
-pub proof fn handovers_make_no_peak(load: Load, heaviest: Size) {
+pub proof fn handovers_make_no_peak(load: Load, heaviest: Amount) {
   require take_turns(load.items, heaviest)
   claim every peak in load.peaks() { peak.level <= heaviest }
 
@@ -76,7 +76,7 @@ spec fn take_turns(items: [Item], heaviest: Int) -> Bool {
   }
 }
 
-proof fn one_at_a_time(items: [Item], heaviest: Size, moment: Int) {
+proof fn one_at_a_time(items: [Item], heaviest: Amount, moment: Int) {
   require take_turns(items, heaviest)
   claim load_at(items, moment) <= heaviest
   claim load_at(items, moment) == 0 or any item in items { item.start <= moment < item.end }

@@ -135,7 +135,7 @@ pub fn Profile.nonzero_steps(self) -> List<Step> {
 // Returns the shortest span outside which the level is 0, or 0 to 0 if it's always 0.
 pub fn Profile.extent(self) -> Span {
   claim every moment: Int { result.start <= moment < result.end or @at(moment) == 0 }
-  claim result.start == result.end or (@at(result.start) != 0 and @at(result.end - 1) != 0)
+  claim result == Span { start: 0, end: 0 } or (@at(result.start) != 0 and @at(result.end - 1) != 0)
 
   first = @steps.first_where(step => step.level != 0) else return Span { start: 0, end: 0 }
   last = @steps.last_where(step => step.level != 0) else never
