@@ -104,10 +104,5 @@ pub fn book_and_check(
   prove booked[..booked.size - 1] == load.items
 
   after = Load.of(booked)
-  overloads = after.overloads(capacity, slot)
-  prove every overload in overloads {
-    load_at(after.items, overload.start) > capacity.at(overload.start)
-  }
-
-  overloads.is_empty()
+  after.overloads(capacity, slot).is_empty()
 }

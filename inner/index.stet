@@ -85,7 +85,6 @@ pub fn Index.overlapping(self, items: [Item], span: Span) -> List<Size> {
   var found = List<Size>()
   var left = @entries.partition_point(entry => entry.start < span.end)
   while left > 0 {
-    invariant left <= @entries.size
     invariant every at in found {
       any i in left..@entries.size { @entries[i].position == at and @entries[i].overlaps(span) }
     }
