@@ -37,7 +37,7 @@ A moment is any Int, in a unit that you choose. A span includes its start but no
 | `load.steps(during)` | The flat steps, including those at level 0. |
 | `load.level_at(moment)`, `load.highest_level(during)` | One level. |
 | `load.extent()` | The shortest span outside which the level is 0. |
-| `load.peaks(during, limit)` | Each stretch at the highest level, with its contributors as positions in `load.items`. If a large load often ties for its peak, give a `limit` to get just the first few. |
+| `load.peaks(during, limit)` | Each stretch at the highest level, with its contributors as positions in `load.items`. If a large load often ties for its peak, as a full car park does, those lists can take gigabytes, so give a `limit` to get just the first few. |
 | `load.contributors(span)` | The positions of the items that have weight during any span, such as an overload's. |
 | `load.time_at_each_level(during)` | Each level that's reached, lowest first, with its total time. |
 | `Capacity.fixed(level)` | A capacity that never changes. |
