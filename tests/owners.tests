@@ -20,10 +20,14 @@ test "an owner weighs as much as their heaviest active span" {
   expect load.steps() == [step(0, 2, 2), step(2, 4, 5), step(4, 6, 2)]
 }
 
-test "identical items with no owner each count, and an empty name is still an owner" {
+test "identical items with no owner each count" {
   item = Item { start: 0, end: 1 }
   expect Load.of([item, item]).level_at(0) == 2
-  expect Load.of([Item { ..item, owner: "" }, Item { ..item, owner: "" }]).level_at(0) == 1
+}
+
+test "three cars with blank plates are refused, and not counted as one" {
+  car = Item { start: 9, end: 12, owner: "" }
+  expect Load.of([car, car, car]) fails _
 }
 
 test "weight that counts once can't overflow by being given twice" {
