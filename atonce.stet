@@ -56,6 +56,11 @@ pub fn Load.of(take items: List<Item>) -> Load fails LoadError {
     every item in given { item.start <= item.end and item.weight >= 0 }
   }
 
+  // Items only count as one if they share a real name. A blank could stand for anyone.
+  claim if succeeds {
+    every item in given { item.owner != "" }
+  }
+
   claim if succeeds {
     every moment: Int { load_at(given, moment) <= Int.max_value() }
   }

@@ -41,11 +41,23 @@ pub fn level(items: [Item], moment: Int) -> Int { Int(exact_level(items, moment)
 pub fn exact_level(items: [Item], moment: Int) -> i128 {
   active = items.filter(item => item.start <= moment < item.end)
   var total = active.filter(item => item.owner is none).sum(item => i128(item.weight))
-  for name in names {
+  for name in Set.of(active.filter_map(item => item.owner)) {
     total += active.filter(item => item.owner == name).map(item => item.weight).max() else 0
   }
 
   total
+}
+
+// Every true reason to refuse one of the items, in the words that a caller sees.
+pub fn faults(items: [Item]) -> List<Text> {
+  var found = List<Text>()
+  for position, item in items {
+    if item.end < item.start { found.push("item {position} ends before it starts") }
+    if item.weight < 0 { found.push("item {position} has a negative weight") }
+    if item.owner == "" { found.push("item {position} has an empty owner") }
+  }
+
+  found
 }
 
 pub fn steps(items: [Item], window: Span) -> List<Step> {

@@ -1,5 +1,5 @@
 import atonce { Item, Load }
-import ./model { step }
+import ./model { Drawn, between, step }
 
 test "an owner's overlapping spans count once, and other people's add to them" {
   load = Load.of([
@@ -34,4 +34,46 @@ test "weight that counts once can't overflow by being given twice" {
   item = Item { start: 0, end: 1, weight: Int.max_value(), owner: "ann" }
   expect Load.of([item, item]).level_at(0) == Int.max_value()
   expect Load.of([item, Item { ..item, owner: "bo" }]) fails :too_heavy_at(0)
+}
+
+// Names that a record with a missing owner might hold, and some that are easily confused.
+const odd_names: List<Text> = ["", " ", "\t", "unknown", "ann", "Ann", "ann "]
+
+type OddName = Int where 0 <= it < odd_names.size
+type Name = missing | odd(OddName) | other(Text)
+
+fn Name.owner(self) -> Text? {
+  match self {
+    :missing => none
+    :odd(at) => odd_names[at]
+    :other(text) => text
+  }
+}
+
+type Flaw = backwards | negative
+
+test "with any names, a load is refused for a true reason, or counts each name once" (
+  records: List<(Drawn, Name)>,
+  flaw: Flaw?,
+  place: Size,
+) {
+  named = records.map(((drawn, name)) => Item { ..model.items_of([drawn])[0], owner: name.owner() })
+
+  // A long list nearly always has a blank in it, so the rest of it is tried too.
+  var items = each(named, named.filter(item => item.owner != ""))
+  if flaw is some(kind) and not items.is_empty() {
+    edit item = items[place % items.size]
+    match kind {
+      :backwards => item.end = item.start - 1
+      :negative => item.weight = -1
+    }
+  }
+
+  load = Load.of(items) catch e {
+    expect model.faults(items).has("{e}")
+    return
+  }
+
+  expect model.faults(items) == []
+  expect load.steps(between(0, 12)) == model.steps(items, between(0, 12))
 }
