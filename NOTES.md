@@ -1,7 +1,7 @@
 # Notes
 
 ## Open questions about the spec
-- **Should an empty name be an owner?** It is one, like any other. So if a caller passes "" for "unknown", three such cars count as one, and an overload is hidden. The alternatives are to refuse it, or to treat it as no owner.
+None.
 
 ## Rules that must always hold
 1. A step's level is the total weight that's active at every moment of it, and an owner's overlapping spans count once.
@@ -11,13 +11,14 @@
 5. No overload is missed, and none is made up.
 6. I'm never told that enough people are free when they aren't.
 7. Bad or enormous numbers are refused, and never give a wrong answer.
+8. Items are never merged because their owners are blank. Such a load is always refused, and if that's the reason given, the position is that of an item with an empty owner.
 
 ## Other rules
 - An owner's overlapping spans weigh as much as the heaviest.
 - A negative weight is refused.
-- An item with no length is accepted, and counts for nothing.
+- An item with no length counts for nothing, but it's still refused for a negative weight or an empty owner.
 - An item with a weight of 0 adds no load and contributes to no peak, but it does make its owner busy.
-- Owners' names are compared exactly.
+- Owners' names are compared exactly, and only the empty text is blank. A single space is a name.
 - An item that's hidden by a heavier one of the same owner is still a contributor, since it would count if that one were removed.
 - A peak is a stretch at the window's highest level, and not just any local high.
 - Every peak that's returned lists its contributors.

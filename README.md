@@ -31,9 +31,11 @@ demo/main.stet uses more of it, on a day in a call center. Build that with `stet
 ## The calls
 A moment is any Int, in a unit that you choose. A span includes its start but not its end. An `Item` has a `start`, an `end`, a `weight` (1 by default) and an optional `owner`. Where one owner's items overlap, only the heaviest counts.
 
+If you don't know an item's owner, you must give it no owner, and then it counts in full. An empty owner is refused. Every other name is compared exactly, so a stand-in such as "unknown", or a single space, is one owner like any other: three cars that are parked together under that name count as one. A question may use an empty name, which owns nothing, so a booking in that name counts in full, and a participant of that name is always free.
+
 | Call | What it returns |
 |-|-|
-| `Load.of(items)` | The load of items in any order. It fails if one ends before it starts or has a negative weight, or if a total doesn't fit in an Int. |
+| `Load.of(items)` | The load of items in any order. It fails if one ends before it starts, has a negative weight or has an empty owner, or if a total doesn't fit in an Int. |
 | `load.steps(during)` | The flat steps, including those at level 0. |
 | `load.level_at(moment)`, `load.highest_level(during)` | One level. |
 | `load.extent()` | The shortest span outside which the level is 0. |
@@ -63,8 +65,9 @@ For all inputs, of every call that returns:
 - No overload is missed or made up, and its excess is exactly how far above capacity it gets at its worst.
 - An opening is long enough, and booking any part of it leaves the load within capacity for the whole booking. Every slot that would do is inside an opening.
 - A free stretch is long enough, and has enough participants free at every moment. Every slot that would do is inside one. `free_throughout` returns exactly those who are free at every moment of the span, in the order given.
+- A booking in an empty name counts in full, and a participant of that name is always free.
 - A changing capacity is always at the level of its latest change, or at its initial level before the first. A fixed one never changes, and one that follows a load is always at that load's level.
-- Items are refused if and only if one ends before it starts or has a negative weight, or a total doesn't fit in an Int. Capacity changes are refused if and only if one is negative or two disagree about a moment. The reason that's given is a true one, though if there are several, it may be any of them. No arithmetic overflows.
+- Items are refused if and only if one ends before it starts, has a negative weight or has an empty owner, or a total doesn't fit in an Int. Capacity changes are refused if and only if one is negative or two disagree about a moment. The reason that's given is a true one, of the position or moment that it names, though if there are several, it may be any of them. No arithmetic overflows.
 
 The proofs rest on the definition of load in inner/items.stet, which proved.stet checks against simpler rules, and on the claims of Stet's standard library. They don't cover time or memory.
 
@@ -74,8 +77,8 @@ A `Span` that ends before it starts, or a negative `Amount`, panics as the calle
 ## What's only tested
 - No query scans the load outside its window. test/narrow.stet fails if narrow queries are much slower on a large load than on a small one.
 - The speed of `Load.of` and of queries about a whole load. test/large.stet runs them on a million items, in shapes that would make a careless version quadratic.
-- The wording of the five error messages (tests/messages.tests).
+- The wording of the six error messages (tests/messages.tests).
 
-The answers are also compared with a slow model that looks at one moment at a time (tests/model.tests). That's done with and without a window, against changing capacities and shifts, and on moments and weights from the whole range of an Int (tests/wide.tests).
+The answers are also compared with a slow model that looks at one moment at a time (tests/model.tests). That's done with and without a window, against changing capacities and shifts, and on moments and weights from the whole range of an Int (tests/wide.tests). Loads are also drawn with any text for their owners (tests/owners.tests).
 
 NOTES.md lists the choices that were made where SPEC.md is silent.

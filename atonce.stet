@@ -25,14 +25,19 @@ pub type Peak = peaks.Peak
 pub type Span = spans.Span
 pub type Step = spans.Step
 
-// Why a list of items was refused. The first two give the item's position in the list.
-pub type LoadError = ends_before_start(Size) | negative_weight(Size) | too_heavy_at(Int)
+// Why a list of items was refused. The first three give the item's position in the list.
+pub type LoadError =
+  | ends_before_start(Size)
+  | negative_weight(Size)
+  | empty_owner(Size)
+  | too_heavy_at(Int)
 
 LoadError is Shown {
   fn text(self) -> Text {
     match self {
       :ends_before_start(position) => "item {position} ends before it starts"
       :negative_weight(position) => "item {position} has a negative weight"
+      :empty_owner(position) => "item {position} has an empty owner"
       :too_heavy_at(moment) => "the total weight at {moment} doesn't fit in an Int"
     }
   }
@@ -68,10 +73,13 @@ pub fn Load.of(take items: List<Item>) -> Load fails LoadError {
   // Items are only refused for the reason that's given.
   claim if fails :ends_before_start(at) { at < given.size and given[at].end < given[at].start }
   claim if fails :negative_weight(at) { at < given.size and given[at].weight < 0 }
+  claim if fails :empty_owner(at) { at < given.size and given[at].owner == "" }
   claim if fails :too_heavy_at(moment) { load_at(given, moment) > Int.max_value() }
 
   if items.find_where(item => not item.is_valid()) is some(at) {
-    fail if items[at].weight < 0 { :negative_weight(at) } else { :ends_before_start(at) }
+    if items[at].weight < 0 { fail :negative_weight(at) }
+    if items[at].end < items[at].start { fail :ends_before_start(at) }
+    fail :empty_owner(at)
   }
 
   profile = sweep.add_up(blocks_of(items)) catch e { fail :too_heavy_at(e.moment) }

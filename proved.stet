@@ -1,8 +1,8 @@
 // This file is only here for its proofs. The first four laws check the definitions of load and room
-// that the package's claims rest on. The last two rule out harm, in terms of the calls that users
+// that the package's claims rest on. The last three rule out harm, in terms of the calls that users
 // make.
 
-import ./atonce { Amount, Booking, Capacity, Item, Load, Span }
+import ./atonce { Amount, Booking, Capacity, Item, Load, Span, is_busy }
 import ./inner/items { held_by, load_at }
 
 // Items with no owner simply add up.
@@ -84,7 +84,22 @@ proof fn one_at_a_time(items: [Item], heaviest: Amount, moment: Int) {
   if items.size > 0 { one_at_a_time(items[..items.size - 1], heaviest, moment) }
 }
 
-// Whichever part of an opening is booked, the new load has no overload during the booking.
+// An empty name owns nothing. So a booking in that name counts in full, as one with no owner does,
+// and a participant of that name is always free.
+pub proof fn an_empty_name_owns_nothing(
+  load: Load,
+  booking: Booking,
+  capacity: Capacity,
+  moment: Int,
+) {
+  require booking.owner == ""
+  claim load.has_room(booking, capacity, moment)
+    == (load_at(load.items, moment) + booking.weight <= capacity.at(moment))
+  claim not is_busy(load.items, "", moment)
+}
+
+// Whichever part of an opening is booked, the new load has no overload during the booking. A load
+// can't hold an empty name, so a booking that was asked about in that name is made with no owner.
 pub fn book_and_check(
   load: Load,
   capacity: Capacity,
@@ -99,9 +114,12 @@ pub fn book_and_check(
     return true
   }
 
-  booked = load.items
-    + [Item { start: slot.start, end: slot.end, weight: booking.weight, owner: booking.owner }]
+  owner = if booking.owner == "" { none } else { booking.owner }
+  booked = load.items + [Item { start: slot.start, end: slot.end, weight: booking.weight, owner }]
   prove booked[..booked.size - 1] == load.items
+  prove every moment: Int {
+    held_by(load.items, owner, moment) == held_by(load.items, booking.owner, moment)
+  }
 
   after = Load.of(booked)
   after.overloads(capacity, slot).is_empty()

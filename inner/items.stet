@@ -8,7 +8,9 @@ import ./spans { Step, earliest, latest }
 // owner's items overlap, only the heaviest counts. Items with no owner always count.
 pub data Item { start: Int, end: Int, weight: Int = 1, owner: Text? = none }
 
-pub fn Item.is_valid(self) -> Bool { @start <= @end and @weight >= 0 }
+// An empty owner could mean nobody or a name that was lost, and a wrong guess could hide an
+// overload.
+pub fn Item.is_valid(self) -> Bool { @start <= @end and @weight >= 0 and @owner != "" }
 
 pub spec fn Item.weight_at(self, moment: Int) -> Int {
   if @start <= moment < @end { @weight } else { 0 }

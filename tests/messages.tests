@@ -20,6 +20,15 @@ test "a refused load says what's wrong, and with which item or at which moment" 
     == "the total weight at -3 doesn't fit in an Int"
 }
 
+test "an empty owner is refused by its position, even if the item would count for nothing" {
+  items = [
+    Item { start: 9, end: 12, owner: "Ann" },
+    Item { start: 10, end: 11 },
+    Item { start: 14, end: 14, weight: 0, owner: "" },
+  ]
+  expect load_refusal(items) == "item 2 has an empty owner"
+}
+
 test "a refused capacity says what's wrong, and from which moment" {
   good = CapacityChange { from: 4, level: 2 }
   expect capacity_refusal([good, CapacityChange { from: 9, level: -3 }])

@@ -1,4 +1,4 @@
-import atonce { Item, Load }
+import atonce { Booking, Capacity, Item, Load, Overload }
 import ./model { Drawn, between, step }
 
 test "an owner's overlapping spans count once, and other people's add to them" {
@@ -27,7 +27,32 @@ test "identical items with no owner each count" {
 
 test "three cars with blank plates are refused, and not counted as one" {
   car = Item { start: 9, end: 12, owner: "" }
-  expect Load.of([car, car, car]) fails _
+  expect Load.of([car, car, car]) fails :empty_owner(at) and at < 3
+}
+
+test "three cars with no owner overload two spaces" {
+  (load, spaces) = (Load.of(List.filled(3, Item { start: 9, end: 12 })), Capacity.fixed(2))
+  expect load.level_at(10) == 3
+  expect load.overloads(spaces) == [Overload { start: 9, end: 12, excess: 1 }]
+  expect load.openings(spaces, Booking { length: 1 }, between(9, 12)) == []
+}
+
+test "a space or a stand-in is one owner like any other" {
+  load = Load.of([" ", " ", "unknown", "unknown"].map(owner => Item { start: 9, end: 12, owner }))
+  expect load.level_at(10) == 2
+}
+
+test "a question may use an empty name, which owns nothing" {
+  load = Load.of(["Ann", "Bo"].map(owner => Item { start: 9, end: 12, owner }))
+  (room, day) = (Capacity.fixed(2), between(8, 14))
+  around = [between(8, 9), between(12, 14)]
+  expect load.openings(room, Booking { length: 1, owner: "" }, day) == around
+  expect load.openings(room, Booking { length: 1 }, day) == around
+  expect load.openings(room, Booking { length: 1, owner: "Ann" }, day) == [day]
+
+  people: Set<Text> = Set.of(["Ann", "", "Cy"])
+  expect load.free_throughout(people, between(9, 12)).keys() == ["", "Cy"]
+  expect load.free_stretches(people, needed: 2, during: day) == [day]
 }
 
 test "weight that counts once can't overflow by being given twice" {
