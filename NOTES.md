@@ -12,6 +12,7 @@ None.
 6. I'm never told that enough people are free when they aren't.
 7. Bad or enormous numbers are refused, and never give a wrong answer.
 8. Items are never merged because their owners are blank. Such a load is always refused, and if that's the reason given, the position is that of an item with an empty owner.
+9. Asking for the first few peaks never costs the contributors of the rest.
 
 ## Other rules
 - An owner's overlapping spans weigh as much as the heaviest.

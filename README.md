@@ -61,6 +61,7 @@ For all inputs, of every call that returns:
 - Peaks, overloads, openings and free stretches come in order, with no repeats, and each is as long as it can be within its window.
 - A peak really has the window's highest load throughout, so a span that ends as another begins makes no false peak. If that level is 0 there are no peaks. Otherwise you get them all, or with a limit, exactly the first that many.
 - The contributors to a peak or a span are exactly the items that have weight during it, in order and once each.
+- `peaks` only searches its index of items for the peaks that it returns, and makes no more searches than that. That a limit saves the time is only tested.
 - The levels that are reported are exactly those that are reached, lowest first and once each. A level's time is the number of moments at that level.
 - No overload is missed or made up, and its excess is exactly how far above capacity it gets at its worst.
 - An opening is long enough, and booking any part of it leaves the load within capacity for the whole booking. Every slot that would do is inside an opening.
@@ -76,6 +77,7 @@ A `Span` that ends before it starts, or a negative `Amount`, panics as the calle
 
 ## What's only tested
 - No query scans the load outside its window. test/narrow.stet fails if narrow queries are much slower on a large load than on a small one.
+- A `limit` on peaks saves the work of gathering the others' contributors. test/limit.stet fails if the first of a car park's 100,000 peaks takes much longer than listing its steps.
 - The speed of `Load.of` and of queries about a whole load. test/large.stet runs them on a million items, in shapes that would make a careless version quadratic.
 - The wording of the six error messages (tests/messages.tests).
 

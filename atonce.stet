@@ -179,6 +179,12 @@ pub fn Load.peaks(self, during: Span? = none, limit: Amount? = none) -> List<Pea
 
   claim every peak in result { is_rising(peak.contributors) }
 
+  // A limit saves the work: the index is only searched for the peaks that are returned.
+  claim Index.overlapping.calls.size <= result.size
+  claim every Index.overlapping(_, _, searched) returned _ {
+    any peak in result { searched == Span { start: peak.start, end: peak.end } }
+  }
+
   level = @highest_level(during)
   if level == 0 { return [] }
   var tops = @steps(during).filter(step => step.level == level)
