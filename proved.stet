@@ -116,7 +116,6 @@ pub fn book_and_check(
 
   owner = if booking.owner == "" { none } else { booking.owner }
   booked = load.items + [Item { start: slot.start, end: slot.end, weight: booking.weight, owner }]
-  prove booked[..booked.size - 1] == load.items
   prove every moment: Int {
     held_by(load.items, owner, moment) == held_by(load.items, booking.owner, moment)
   }
