@@ -13,6 +13,10 @@ None.
 7. Bad or enormous numbers are refused, and never give a wrong answer.
 8. Items are never merged because their owners are blank. Such a load is always refused, and if that's the reason given, the position is that of an item with an empty owner.
 9. Asking for the first few peaks never costs the contributors of the rest.
+10. Wherever I put a meeting inside an option, everyone listed is free, and working if hours were given, for all of it. They include every required person and are enough, and the venue stays within capacity.
+11. With no limit, every start that will do belongs to exactly one option, which leaves out nobody who could attend.
+12. A limit never drops a better option for a worse one.
+13. Asking for the first few options never costs the attendee lists of the rest.
 
 ## Other rules
 - An owner's overlapping spans weigh as much as the heaviest.
@@ -33,3 +37,11 @@ None.
 - A participant who owns no items is always free, and so is one whose name is misspelled.
 - Everyone is free throughout a span with no length, even in the middle of one of their items.
 - A load that's always 0 has no steps unless a window is given.
+- Someone who is both required and optional at a meeting is required, and counts once.
+- A meeting with a length of 0 is the same as one with a length of 1.
+- A meeting that nobody can attend is still offered, if nobody is required and the least number is 0.
+- In working hours, one person's shifts join where they touch or overlap, and a shift counts whatever its weight. A shift with no owner counts for nobody.
+- If working hours are given, someone with no shifts can't attend, so a misspelled or empty name isn't taken as free.
+- A venue takes a meeting as it would a booking with no owner, even if an attendee owns one of its bookings. The meeting's weight doesn't depend on how many attend.
+- A venue's bookings don't make their owners busy. Only the calendar does.
+- An option ends where the people who can attend change, even if their number doesn't.
