@@ -7,14 +7,17 @@ pub module
 
 must only panic explicitly
 
-part capacity, overloads, openings, free
+part capacity, overloads, openings, free, meetings
 
 import ./inner/index { Index, is_rising }
 import ./inner/items { blocks_of, held_by, held_profile, load_at, only_active_items_hold }
 import ./inner/levels
 import ./inner/peaks { contributes }
 import ./inner/profile { Builder, Profile, combine, is_staircase }
+import ./inner/runs { names_in, ranked_runs }
+import ./inner/skyline { outline }
 import ./inner/spans { earliest, latest }
+import ./inner/starts { starts_where }
 import ./inner/stretches { are_apart, long_stretches_where, stretches_where }
 import ./inner/sweep
 

@@ -1,6 +1,6 @@
 // What a caller asks about is checked as it's made, so a bad question never gets an answer.
 
-import atonce { Booking, Capacity, Item, Load, Span }
+import atonce { Booking, Capacity, Item, Load, Meeting, Span }
 import sim
 import tasks
 import ./model { between }
@@ -30,7 +30,10 @@ test "an amount can be 0, but it can't be negative" {
     panics(() => load().openings(room, Booking { length: 1, weight: amount }, day).size),
     panics(() => load().free_stretches(team, amount, day).size),
     panics(() => load().free_stretches(team, 1, day, length: amount).size),
+    panics(() => load().meeting_options(Meeting { length: amount }, day).size),
+    panics(() => load().meeting_options(Meeting { length: 1, needed: amount }, day).size),
+    panics(() => load().meeting_options(Meeting { length: 1 }, day, limit: amount).size),
   ]
 
-  expect refused == [amount < 0; 6]
+  expect refused == [amount < 0; 9]
 }

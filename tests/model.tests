@@ -1,7 +1,8 @@
 // A slow, plain version of the package, which looks at one moment at a time. It shares no logic
 // with the real one.
 
-import atonce { Booking, CapacityChange, Item, LevelTime, Overload, Peak, Span, Step }
+import atonce { Booking, CapacityChange, Item, LevelTime, Meeting, MeetingOption, Overload, Peak }
+import atonce { Span, Step }
 
 // Generated times and weights are small, so that spans often overlap, touch and tie.
 pub type Tick = Int where 0 <= it <= 12
@@ -154,4 +155,42 @@ pub fn runs(window: Span, passes: fn(Int) -> Bool) -> List<Span> {
 
 pub fn is_free(items: [Item], name: Str, moment: Int) -> Bool {
   not items.any(item => item.owner == name and item.start <= moment < item.end)
+}
+
+pub data Invitation { guests: List<(Small, Small)>, length: Small, needed: Small }
+
+// Most of those who are invited are optional, so that there's often more than one option.
+pub fn Invitation.meeting(self) -> Meeting {
+  var meeting = Meeting { length: @length, needed: @needed }
+  for (number, rank) in @guests {
+    name = owner_of(number) else "has no items"
+    if rank == 3 { meeting.required.add(name) } else { meeting.optional.add(name) }
+  }
+
+  meeting
+}
+
+// Tries each start in turn, and stretches the last option if it ends at the start before.
+pub fn meeting_options(items: [Item], meeting: Meeting, window: Span) -> List<MeetingOption> {
+  from meeting
+
+  var invited = List<Str>(), options = List<MeetingOption>()
+  for name in meeting.required { invited.push_unique(name) }
+  for name in meeting.optional { invited.push_unique(name) }
+  for start in moments(window) {
+    slot = between(start, start + max(meeting.length, 1))
+    attendees = invited.filter(name => moments(slot).all(moment => is_free(items, name, moment)))
+    will_do = slot.end <= window.end
+      and meeting.required.all(name => attendees.has(name))
+      and attendees.size >= meeting.needed
+    if not will_do { continue }
+
+    if options.last() is some(last) and last.end == slot.end - 1 and last.attendees == attendees {
+      options[options.size - 1].end = slot.end
+    } else {
+      options.push(MeetingOption { start, end: slot.end, attendees })
+    }
+  }
+
+  options.sorted_by(option => (-option.attendees.size, option.start))
 }

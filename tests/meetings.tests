@@ -1,0 +1,85 @@
+import atonce { Amount, Item, Load, Meeting, MeetingOption }
+import ./model { Drawn, Invitation, Tick, between }
+
+fn item(owner: Str, start: Int, end: Int) -> Item { Item { start, end, owner } }
+
+fn option(start: Int, end: Int, attendees: [Str]) -> MeetingOption {
+  MeetingOption { start, end, attendees }
+}
+
+test "the same people have to be free for the whole meeting, and enough of them" {
+  calendar = Load.of([item("Ann", 9, 10), item("Bo", 10, 11)])
+  (chat, window) = (Meeting { optional: Set.of(["Ann", "Bo"]), length: 2 }, between(9, 12))
+
+  expect calendar.meeting_options(chat, window) == [option(10, 12, ["Ann"])]
+  expect calendar.meeting_options(Meeting { ..chat, needed: 0 }, window)
+    == [option(10, 12, ["Ann"]), option(9, 11, [])]
+  expect calendar.meeting_options(Meeting { ..chat, needed: 3 }, window) == []
+}
+
+fn diary() -> Load {
+  Load.of([item("Ann", 9, 10), item("Cy", 10, 12), item("Bo", 12, 13)])
+}
+
+fn review() -> Meeting {
+  Meeting { required: Set.of(["Ann"]), optional: Set.of(["Cy", "Ann", "Bo"]), length: 2 }
+}
+
+fn review_options() -> List<MeetingOption> {
+  [
+    option(13, 16, ["Ann", "Cy", "Bo"]),
+    option(10, 12, ["Ann", "Bo"]),
+    option(12, 14, ["Ann", "Cy"]),
+    option(11, 13, ["Ann"]),
+  ]
+}
+
+test "the best attended come first and then the earliest, and a limit keeps the first few" {
+  (window, all) = (between(8, 16), review_options())
+  expect diary().meeting_options(review(), window) == all
+  expect diary().meeting_options(Meeting { ..review(), needed: 2 }, window) == all[..3]
+
+  limit = each(0..=5)
+  expect diary().meeting_options(review(), window, limit: limit) == all.first_items(limit)
+}
+
+test "a length of 0 is the same as 1, and an option ends where its people change" {
+  calendar = Load.of([item("Ann", 0, 5), item("Bo", 5, 10)])
+  (optional, window) = (Set<Text>.of(["Ann", "Bo"]), between(0, 10))
+
+  expect calendar.meeting_options(Meeting { optional, length: each(0, 1) }, window)
+    == [option(0, 5, ["Bo"]), option(5, 10, ["Ann"])]
+  expect calendar.meeting_options(Meeting { optional, length: each(6, 11) }, window) == []
+}
+
+test "the longest meeting can be asked for in the widest window" {
+  (lowest, highest) = (Int.min_value(), Int.max_value())
+  (epic, ever) = (Meeting { required: Set.of(["Ann"]), length: highest }, between(lowest, highest))
+
+  expect Load.of([]).meeting_options(epic, ever) == [option(lowest, highest, ["Ann"])]
+  expect Load.of([item("Ann", -1, 0)]).meeting_options(epic, ever)
+    == [option(lowest, -1, ["Ann"]), option(0, highest, ["Ann"])]
+  expect Load.of([item("Ann", -2, 1)]).meeting_options(epic, ever) == []
+}
+
+test "with nobody invited, the whole window will do if nobody is needed" {
+  expect diary().meeting_options(Meeting { length: 2 }, between(8, 16)) == []
+  expect diary().meeting_options(Meeting { length: 2, needed: 0 }, between(8, 16))
+    == [option(8, 16, [])]
+  expect diary().meeting_options(Meeting { length: 0, needed: 0 }, between(8, 8)) == []
+}
+
+test "options match the model" (
+  drawn: List<Drawn>,
+  invitation: Invitation,
+  a: Tick,
+  b: Tick,
+  limit: Amount,
+) {
+  (items, meeting, window) = (model.items_of(drawn), invitation.meeting(), between(a, b))
+  expected = model.meeting_options(items, meeting, window)
+
+  load = Load.of(items)
+  expect load.meeting_options(meeting, window) == expected
+  expect load.meeting_options(meeting, window, limit: limit) == expected.first_items(limit)
+}
