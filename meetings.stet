@@ -28,21 +28,20 @@ fn Meeting.invited(self) -> List<Str> {
 
 // Returns the times in a window at which a meeting can be held, with the most attendees first, and
 // then the earliest. Each option lists its attendees, so give a limit to get just the first few.
+//
+// With `hours`, a load of shifts, someone can only attend while one of their own shifts is on.
 pub fn Load.meeting_options(
   self,
   meeting: Meeting,
   during: Span,
+  hours: read Load? = none,
   limit: Amount? = none,
 ) -> List<MeetingOption> {
   from meeting
 
   (invited, length) = (meeting.invited(), max(meeting.length, 1))
-  busy = @blocks_by_owner(during)
+  people = @starts_for_each(invited, hours, during, length)
   always = Builder.new().finish(1)
-  people = invited.map(name => {
-    starts_where(outline(busy.get(name) else []), always, during, length, (taken, _) => taken == 0)
-  })
-
   allowed = starts_where(always, always, during, length, (_, _) => true)
   var runs = ranked_runs(people, meeting.required.size, meeting.needed, allowed)
   if limit is some(count) { runs.truncate(count) }
@@ -53,6 +52,30 @@ pub fn Load.meeting_options(
   }
 
   options
+}
+
+// Returns a profile for each name, which is 1 at the starts at which they could attend.
+fn Load.starts_for_each(
+  self,
+  names: [Str],
+  hours: read Load?,
+  during: Span,
+  length: Int,
+) -> List<Profile> {
+  require length >= 1
+
+  busy = @blocks_by_owner(during)
+  shifts = hours.map(load => load.blocks_by_owner(during))
+  names.map(name => {
+    taken = outline(busy.get(name) else [])
+    working = if shifts is some(all) {
+      outline(all.get(name) else [])
+    } else {
+      Builder.new().finish(1)
+    }
+
+    starts_where(taken, working, during, length, (items, on_duty) => items == 0 and on_duty > 0)
+  })
 }
 
 // Returns each owner's items in a window, as blocks at level 1 whatever they weigh.

@@ -43,6 +43,35 @@ test "the best attended come first and then the earliest, and a limit keeps the 
   expect diary().meeting_options(review(), window, limit: limit) == all.first_items(limit)
 }
 
+test "with working hours, someone has to be on their own shifts throughout" {
+  hours = Load.of([
+    item("Ann", 9, 12),
+    Item { ..item("Ann", 12, 15), weight: 0 },
+    item("Bo", 11, 17),
+    Item { start: 0, end: 24 },
+  ])
+  (calendar, day) = (Load.of([Item { ..item("Ann", 13, 14), weight: 0 }]), between(0, 24))
+  meeting = Meeting { required: Set.of(["Bo", "Ann"]), length: 2 }
+  misspelled = Meeting { ..meeting, required: Set.of(["bo", "Ann"]) }
+
+  expect calendar.meeting_options(meeting, day, hours) == [option(11, 13, ["Bo", "Ann"])]
+  expect calendar.meeting_options(misspelled, day, hours) == []
+  expect calendar.meeting_options(misspelled, day)
+    == [option(0, 13, ["bo", "Ann"]), option(14, 24, ["bo", "Ann"])]
+}
+
+test "an empty name is always free, but never working" {
+  (meeting, day) = (Meeting { required: Set.of([""]), length: 2 }, between(0, 24))
+  unowned = Load.of([Item { start: 0, end: 24 }])
+
+  expect unowned.meeting_options(meeting, day) == [option(0, 24, [""])]
+  expect unowned.meeting_options(meeting, day, hours: unowned) == []
+}
+
+test "hours with no shifts aren't the same as no hours" {
+  expect diary().meeting_options(review(), between(8, 16), hours: Load.of([])) == []
+}
+
 test "a length of 0 is the same as 1, and an option ends where its people change" {
   calendar = Load.of([item("Ann", 0, 5), item("Bo", 5, 10)])
   (optional, window) = (Set<Text>.of(["Ann", "Bo"]), between(0, 10))
@@ -71,15 +100,17 @@ test "with nobody invited, the whole window will do if nobody is needed" {
 
 test "options match the model" (
   drawn: List<Drawn>,
+  drawn_shifts: List<Drawn>?,
   invitation: Invitation,
   a: Tick,
   b: Tick,
   limit: Amount,
 ) {
   (items, meeting, window) = (model.items_of(drawn), invitation.meeting(), between(a, b))
-  expected = model.meeting_options(items, meeting, window)
+  shifts = drawn_shifts.map(all => model.items_of(all))
+  expected = model.meeting_options(items, meeting, window, shifts)
 
-  load = Load.of(items)
-  expect load.meeting_options(meeting, window) == expected
-  expect load.meeting_options(meeting, window, limit: limit) == expected.first_items(limit)
+  (load, hours) = (Load.of(items), shifts.map(all => Load.of(all)))
+  expect load.meeting_options(meeting, window, hours) == expected
+  expect load.meeting_options(meeting, window, hours, limit: limit) == expected.first_items(limit)
 }

@@ -171,7 +171,12 @@ pub fn Invitation.meeting(self) -> Meeting {
 }
 
 // Tries each start in turn, and stretches the last option if it ends at the start before.
-pub fn meeting_options(items: [Item], meeting: Meeting, window: Span) -> List<MeetingOption> {
+pub fn meeting_options(
+  items: [Item],
+  meeting: Meeting,
+  window: Span,
+  shifts: List<Item>?,
+) -> List<MeetingOption> {
   from meeting
 
   var invited = List<Str>(), options = List<MeetingOption>()
@@ -179,7 +184,11 @@ pub fn meeting_options(items: [Item], meeting: Meeting, window: Span) -> List<Me
   for name in meeting.optional { invited.push_unique(name) }
   for start in moments(window) {
     slot = between(start, start + max(meeting.length, 1))
-    attendees = invited.filter(name => moments(slot).all(moment => is_free(items, name, moment)))
+    attendees = invited.filter(name => moments(slot).all(moment => {
+      is_working = if shifts is some(all) { not is_free(all, name, moment) } else { true }
+      is_working and is_free(items, name, moment)
+    }))
+
     will_do = slot.end <= window.end
       and meeting.required.all(name => attendees.has(name))
       and attendees.size >= meeting.needed
