@@ -11,6 +11,10 @@ pub data Meeting {
   needed: Amount = 1,
 }
 
+// Where a meeting is held. The meeting takes `weight` of its capacity, however many attend. A Venue
+// only borrows its bookings and capacity, so making one takes no time, however large they are.
+pub data Venue { bookings: read Load, capacity: read Capacity, weight: Amount = 1 }
+
 // The meeting fits anywhere from start up to end, and the same people can attend wherever it's put.
 // Their names are borrowed from the Meeting, since a year's options can list tens of millions.
 pub data MeetingOption { start: Int, end: Int, attendees: List<Str> }
@@ -35,14 +39,14 @@ pub fn Load.meeting_options(
   meeting: Meeting,
   during: Span,
   hours: read Load? = none,
+  venue: Venue? = none,
   limit: Amount? = none,
 ) -> List<MeetingOption> {
   from meeting
 
   (invited, length) = (meeting.invited(), max(meeting.length, 1))
   people = @starts_for_each(invited, hours, during, length)
-  always = Builder.new().finish(1)
-  allowed = starts_where(always, always, during, length, (_, _) => true)
+  allowed = starts_with_room(venue, during, length)
   var runs = ranked_runs(people, meeting.required.size, meeting.needed, allowed)
   if limit is some(count) { runs.truncate(count) }
 
@@ -76,6 +80,20 @@ fn Load.starts_for_each(
 
     starts_where(taken, working, during, length, (items, on_duty) => items == 0 and on_duty > 0)
   })
+}
+
+// Returns a profile that's 1 at the starts at which a meeting is inside a window, and any venue has
+// room for all of it.
+fn starts_with_room(venue: Venue?, during: Span, length: Int) -> Profile {
+  require length >= 1
+
+  if venue is some(room) {
+    (booked, capacity) = (room.bookings.profile, room.capacity.profile)
+    starts_where(booked, capacity, during, length, (level, limit) => level <= limit - room.weight)
+  } else {
+    empty = Builder.new().finish(0)
+    starts_where(empty, empty, during, length, (_, _) => true)
+  }
 }
 
 // Returns each owner's items in a window, as blocks at level 1 whatever they weigh.

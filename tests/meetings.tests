@@ -1,5 +1,5 @@
-import atonce { Amount, Item, Load, Meeting, MeetingOption }
-import ./model { Drawn, Invitation, Tick, between }
+import atonce { Amount, Capacity, CapacityChange, Item, Load, Meeting, MeetingOption, Venue }
+import ./model { Drawn, Invitation, Limits, Small, Tick, between }
 
 fn item(owner: Str, start: Int, end: Int) -> Item { Item { start, end, owner } }
 
@@ -41,6 +41,27 @@ test "the best attended come first and then the earliest, and a limit keeps the 
 
   limit = each(0..=5)
   expect diary().meeting_options(review(), window, limit: limit) == all.first_items(limit)
+}
+
+test "a venue has to have room throughout, as it would for a booking with no owner" {
+  (bookings, window, all) = (Load.of([item("Ann", 13, 14)]), between(8, 16), review_options())
+  (closing, double) =
+    (Capacity.changing(1, [CapacityChange { from: 15, level: 0 }]), Capacity.fixed(2))
+
+  expect diary().meeting_options(review(), window, venue: Venue { bookings, capacity: closing })
+    == [option(10, 12, ["Ann", "Bo"]), option(11, 13, ["Ann"])]
+  expect diary().meeting_options(review(), window, venue: Venue { bookings, capacity: double })
+    == all
+  expect diary()
+      .meeting_options(review(), window, venue: Venue { bookings, capacity: double, weight: 2 })
+    == [option(14, 16, ["Ann", "Cy", "Bo"]), option(10, 12, ["Ann", "Bo"]), option(11, 13, ["Ann"])]
+}
+
+test "a meeting with no weight still keeps out of an overloaded venue" {
+  (bookings, capacity) = (Load.of([item("Ann", 3, 4)]), Capacity.fixed(0))
+  (meeting, venue) = (Meeting { length: 2, needed: 0 }, Venue { bookings, capacity, weight: 0 })
+  expect diary().meeting_options(meeting, between(0, 8), venue: venue)
+    == [option(0, 3, []), option(4, 8, [])]
 }
 
 test "with working hours, someone has to be on their own shifts throughout" {
@@ -108,9 +129,29 @@ test "options match the model" (
 ) {
   (items, meeting, window) = (model.items_of(drawn), invitation.meeting(), between(a, b))
   shifts = drawn_shifts.map(all => model.items_of(all))
-  expected = model.meeting_options(items, meeting, window, shifts)
+  expected = model.meeting_options(items, meeting, window, shifts, _ => true)
 
   (load, hours) = (Load.of(items), shifts.map(all => Load.of(all)))
   expect load.meeting_options(meeting, window, hours) == expected
   expect load.meeting_options(meeting, window, hours, limit: limit) == expected.first_items(limit)
+}
+
+test "options at a venue match the model" (
+  drawn: List<Drawn>,
+  drawn_shifts: List<Drawn>?,
+  drawn_bookings: List<Drawn>,
+  invitation: Invitation,
+  limits: Limits,
+  weight: Small,
+) {
+  (items, meeting, window) = (model.items_of(drawn), invitation.meeting(), between(0, 12))
+  (shifts, booked) = (drawn_shifts.map(all => model.items_of(all)), model.items_of(drawn_bookings))
+  expected = model.meeting_options(items, meeting, window, shifts, moment => {
+    model.level(booked, moment) + weight <= limits.at(moment)
+  })
+
+  (load, hours) = (Load.of(items), shifts.map(all => Load.of(all)))
+  (bookings, capacity) = (Load.of(booked), limits.capacity())
+  expect load.meeting_options(meeting, window, hours, Venue { bookings, capacity, weight })
+    == expected
 }

@@ -1,6 +1,6 @@
 // What a caller asks about is checked as it's made, so a bad question never gets an answer.
 
-import atonce { Booking, Capacity, Item, Load, Meeting, Span }
+import atonce { Booking, Capacity, Item, Load, Meeting, Span, Venue }
 import sim
 import tasks
 import ./model { between }
@@ -33,7 +33,11 @@ test "an amount can be 0, but it can't be negative" {
     panics(() => load().meeting_options(Meeting { length: amount }, day).size),
     panics(() => load().meeting_options(Meeting { length: 1, needed: amount }, day).size),
     panics(() => load().meeting_options(Meeting { length: 1 }, day, limit: amount).size),
+    panics(() => {
+      venue = Venue { bookings: load(), capacity: room, weight: amount }
+      load().meeting_options(Meeting { length: 1 }, day, venue: venue).size
+    }),
   ]
 
-  expect refused == [amount < 0; 9]
+  expect refused == [amount < 0; 10]
 }

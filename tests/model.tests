@@ -176,6 +176,7 @@ pub fn meeting_options(
   meeting: Meeting,
   window: Span,
   shifts: List<Item>?,
+  has_room: fn(Int) -> Bool,
 ) -> List<MeetingOption> {
   from meeting
 
@@ -192,6 +193,7 @@ pub fn meeting_options(
     will_do = slot.end <= window.end
       and meeting.required.all(name => attendees.has(name))
       and attendees.size >= meeting.needed
+      and moments(slot).all(moment => has_room(moment))
     if not will_do { continue }
 
     if options.last() is some(last) and last.end == slot.end - 1 and last.attendees == attendees {
