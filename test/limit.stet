@@ -1,8 +1,8 @@
-// Asks for the first peak of a car park that fills 100,000 times. Only that peak's cars should be
-// gathered, so it should take about as long as listing the steps, which gathers none. It compares
-// the two, and sets no time of its own, so that a slow machine passes too.
+// Asks for the first of very many peaks, and the first of very many options for a meeting. Only
+// that one's list should be gathered, so it should take about as long as a call that gathers few or
+// none. It compares the two, and sets no time of its own, so that a slow machine passes too.
 
-import atonce { Item, Load }
+import atonce { Item, Load, Meeting, Span }
 
 const spaces = 2_000
 const visits = 100_000
@@ -23,7 +23,8 @@ fn time_of(name: Str, is_right: fn() -> Bool) -> Duration {
   best
 }
 
-fn main() {
+// A car park fills 100,000 times.
+fn check_peaks() {
   staying = List.filled(spaces - 1, Item { start: 0, end: 2 * visits })
   load = Load.of(staying + List.filled_by(visits, i => Item { start: 2 * i, end: 2 * i + 1 }))
   cars = List.filled_by(spaces, i => Size(i))
@@ -38,4 +39,32 @@ fn main() {
 
   // The extra millisecond is for calls that are too quick for the clock to measure.
   if first > steps * most_slowdown + 1ms { panic("peaks gathers contributors past its limit") }
+}
+
+// The first of 2,000 people is busy 100,000 times, and the rest are always free.
+fn check_meetings() {
+  names = List.filled_by(2_000, i => "{i}")
+  calls = List.filled_by(100_000, i => Item { start: 2 * i + 1, end: 2 * i + 2, owner: names[0] })
+  calendar = Load.of(calls + [Item { start: 0, end: 1, owner: names[0] }])
+  window = Span { start: 0, end: 200_000 }
+  (few, all) =
+    (time_first_option(calendar, names[..2], window), time_first_option(calendar, names, window))
+  Console.print("{few} for the first option with 2 people, and {all} with 2,000")
+
+  // There are as many options either way, so these take about as long. Listing every option's
+  // attendees takes over a hundred times as long.
+  if all > few * 20 + 1ms { panic("meeting_options lists attendees past its limit") }
+}
+
+fn time_first_option(calendar: Load, names: [Text], window: Span) -> Duration {
+  meeting = Meeting { optional: Set.of(names), length: 1 }
+  time_of("meeting_options", () => {
+    [option] = calendar.meeting_options(meeting, window, limit: 1) else return false
+    option.start == 2 and option.end == 3 and option.attendees.join(" ") == names.join(" ")
+  })
+}
+
+fn main() {
+  check_peaks()
+  check_meetings()
 }

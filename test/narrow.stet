@@ -1,7 +1,7 @@
 // Asks about narrow windows of a small load and of a large one, which should take about as long.
 // It compares the two, and sets no time of its own, so that a slow machine passes too.
 
-import atonce { Booking, Capacity, CapacityChange, Item, Load, Span }
+import atonce { Booking, Capacity, CapacityChange, Item, Load, Meeting, Span, Venue }
 
 const period = 10
 
@@ -107,5 +107,18 @@ fn main() {
 
   check(small, large, "free_stretches", (calendar, day) => {
     calendar.load.free_stretches(team, team.size, day) == [Span { ..day, start: day.start + 6 }]
+  })
+
+  meeting = Meeting { optional: team, length: 2 }
+  check(small, large, "meeting_options", (calendar, day) => {
+    calendar.load.meeting_options(meeting, day).map(option => option.attendees.size) == [7, 6]
+  })
+
+  // Passing the hours or making the Venue mustn't copy a load or a capacity.
+  check(small, large, "meeting_options with hours and a venue", (calendar, day) => {
+    venue = Venue { bookings: calendar.load, capacity: calendar.changing }
+    options =
+      calendar.load.meeting_options(Meeting { ..meeting, needed: 0 }, day, calendar.load, venue)
+    options.map(option => option.end - option.start) == [2, 4]
   })
 }
