@@ -4,8 +4,8 @@
 // so it works in Ticks, and a Scale turns its questions and answers into real moments.
 
 import atonce { Amount, Booking, Capacity, CapacityChange, Item, LevelTime, Load, Overload, Peak }
-import atonce { Span }
-import ./model { Drawn, Limits, Small, Tick, between, step }
+import atonce { Meeting, MeetingOption, Span, Venue }
+import ./model { Drawn, Invitation, Limits, Small, Tick, between, step }
 
 // The moment that each Tick stands for, and the amount that each drawn weight or limit does.
 type Scale { moments: List<Int>, amounts: [Amount; 8] }
@@ -171,4 +171,44 @@ test "a count that's asked for can be any amount" (drawn: List<Drawn>, count: Am
   expect load.peaks(window, limit: count) == peaks[..min(count, peaks.size)]
   expect load.free_stretches(people, needed: count, during: window)
     == model.runs(window, tick => people.count(name => model.is_free(items, name, tick)) >= count)
+}
+
+// A meeting's starts fall between the Ticks unless those are evenly spaced. These fill nearly all
+// of time, from one end of it or the other.
+fn Scale.even(is_early: Bool, amounts: [Amount; 8]) -> Scale {
+  first = i128(Int.min_value()) + if is_early { 0 } else { 3 }
+  Scale { moments: List.filled_by(13, tick => Int(first + i128(even_gap) * tick)), amounts }
+}
+
+const even_gap = Int.max_value() / 6
+
+test "wide meetings match the model" (
+  is_early: Bool,
+  amounts: [Amount; 8],
+  drawn: List<Drawn>,
+  drawn_shifts: List<Drawn>?,
+  drawn_bookings: List<Drawn>,
+  invitation: Invitation,
+  limits: Limits,
+  weight: Small?,
+) {
+  scale = Scale.even(is_early, amounts)
+  (items, booked) = (scale.items_that_fit(drawn), scale.items_that_fit(drawn_bookings))
+  (shifts, meeting) = (drawn_shifts.map(all => scale.items_that_fit(all)), invitation.meeting())
+  options = model.meeting_options(items, meeting, between(0, 12), shifts, tick => {
+    taken = weight else return true
+    model.exact_level(booked, tick) + amounts[taken] <= amounts[limits.at(tick)]
+  })
+
+  // This is the shortest length that always reaches into as many Ticks as the drawn one.
+  length = (max(meeting.length, 1) - 1) * even_gap + 1
+  (load, hours) = (scale.load(items), shifts.map(all => scale.load(all)))
+  (bookings, capacity) = (scale.load(booked), scale.capacity(limits))
+  venue = weight.map(taken => Venue { bookings, capacity, weight: amounts[taken] })
+  expect load.meeting_options(Meeting { ..meeting, length }, scale.span(0, 12), hours, venue)
+    == options.map(option => MeetingOption {
+      ..option,
+      start: scale.moments[option.start],
+      end: scale.moments[option.end],
+    })
 }
