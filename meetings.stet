@@ -19,8 +19,57 @@ pub data Venue { bookings: read Load, capacity: read Capacity, weight: Amount = 
 // Their names are borrowed from the Meeting, since a year's options can list tens of millions.
 pub data MeetingOption { start: Int, end: Int, attendees: List<Str> }
 
-// Returns everyone once: the required and then the optional, each in the order given.
+// Whether an option comes before one that has this many attendees and this start.
+pub spec fn MeetingOption.beats(self, count: Int, start: Int) -> Bool {
+  @attendees.size > count or (@attendees.size == count and @start < start)
+}
+
+pub spec fn Meeting.duration(self) -> Int { max(@length, 1) }
+
+// Everyone once: the required and then the optional, each in the order given.
+pub spec fn Meeting.invitees(self) -> [Text] {
+  @required.keys() + @optional.keys().filter(name => not @required.has(name))
+}
+
+// Whether someone is free at every moment from a start, and is working too if there are hours.
+pub spec fn Load.can_attend(self, name: Text, hours: Load?, start: Int, length: Int) -> Bool {
+  every moment in start..start + length {
+    not is_busy(@items, name, moment)
+      and if hours is some(shifts) { is_busy(shifts.items, name, moment) }
+  }
+}
+
+pub spec fn Load.attendees_at(self, meeting: Meeting, hours: Load?, start: Int) -> [Text] {
+  meeting.invitees().filter(name => @can_attend(name, hours, start, meeting.duration()))
+}
+
+// Whether any venue has room at every moment from a start, as it would for a booking with no owner.
+pub spec fn has_venue_room(venue: Venue?, start: Int, length: Int) -> Bool {
+  room = venue else return true
+  every moment in start..start + length {
+    load_at(room.bookings.items, moment) + room.weight <= room.capacity.at(moment)
+  }
+}
+
+// Whether a meeting could be held from a start.
+pub spec fn Load.will_do(
+  self,
+  meeting: Meeting,
+  during: Span,
+  hours: Load?,
+  venue: Venue?,
+  start: Int,
+) -> Bool {
+  during.start <= start
+    and start + meeting.duration() <= during.end
+    and (every name in meeting.required { @can_attend(name, hours, start, meeting.duration()) })
+    and @attendees_at(meeting, hours, start).size >= meeting.needed
+    and has_venue_room(venue, start, meeting.duration())
+}
+
 fn Meeting.invited(self) -> List<Str> {
+  claim result == @invitees()
+
   var names = List<Str>()
   for name in @required { names.push(name) }
   for name in @optional {
@@ -44,14 +93,104 @@ pub fn Load.meeting_options(
 ) -> List<MeetingOption> {
   from meeting
 
+  spec duration = meeting.duration()
+
+  // Wherever the meeting is put in an option, it will do, and the attendees are just those who can
+  // attend, in the order of their invitations.
+  claim every option in result {
+    option.end - option.start >= duration and every start in option.start..=option.end - duration {
+      @will_do(meeting, during, hours, venue, start)
+        and option.attendees == @attendees_at(meeting, hours, start)
+    }
+  }
+
+  // Each is as long as it can be.
+  claim every option in result {
+    not @will_do(meeting, during, hours, venue, option.start - 1)
+      or option.attendees != @attendees_at(meeting, hours, option.start - 1)
+  }
+
+  claim every option in result {
+    not @will_do(meeting, during, hours, venue, option.end - duration + 1)
+      or option.attendees != @attendees_at(meeting, hours, option.end - duration + 1)
+  }
+
+  // The best come first, and no two share a start.
+  claim every j in 0..result.size {
+    every i in 0..j {
+      result[i].beats(result[j].attendees.size, result[j].start)
+        and (result[i].end - duration < result[j].start
+          or result[j].end - duration < result[i].start)
+    }
+  }
+
+  // A start that will do is only left out if the limit was reached by options that are all better.
+  claim every start in during.start..during.end {
+    if @will_do(meeting, during, hours, venue, start) {
+      (any option in result { option.start <= start <= option.end - duration })
+        or (limit == result.size and every option in result {
+          option.beats(@attendees_at(meeting, hours, start).size, start)
+        })
+    }
+  }
+
+  claim if limit is some(count) { result.size <= count }
+
   (invited, length) = (meeting.invited(), max(meeting.length, 1))
   people = @starts_for_each(invited, hours, during, length)
   allowed = starts_with_room(venue, during, length)
-  var runs = ranked_runs(people, meeting.required.size, meeting.needed, allowed)
-  if limit is some(count) { runs.truncate(count) }
+  prove @is_described_by(meeting, during, hours, venue, people, allowed)
+  runs = ranked_runs(people, meeting.required.size, meeting.needed, allowed)
+  best = runs.first_items(limit else runs.size)
+  prove every run in runs { run.end - 1 + length <= during.end } by {
+    prove is_enough(people, meeting.required.size, meeting.needed, allowed, run.end - 1)
+  }
+
+  options = options_for(best, people, invited, length)
+  prove every at, option in options {
+    @is_whole_option(meeting, during, hours, venue, option)
+      and option.attendees.size == runs[at].count
+  } by {
+    whole_run_makes_whole_option(
+      self,
+      meeting,
+      during,
+      hours,
+      venue,
+      people,
+      allowed,
+      runs[at],
+      option,
+    )
+  }
+
+  prove every start in during.start..during.end {
+    if @will_do(meeting, during, hours, venue, start) {
+      any run in runs {
+        run.start <= start < run.end and run.count == @attendees_at(meeting, hours, start).size
+      }
+    }
+  } by {
+    profiles_agree_at(self, meeting, during, hours, venue, people, allowed, start)
+  }
+
+  options
+}
+
+// Turns runs of starts into options, which is where the attendees are listed.
+fn options_for(runs: [Run], people: [Profile], names: [Str], length: Int) -> List<MeetingOption> {
+  from names
+  require names.size == people.size, length >= 1
+  proved require every run in runs { run.end - 1 + length <= latest }
+  claim result.size == runs.size
+  claim every at, option in result {
+    option.start == runs[at].start
+      and option.end == runs[at].end - 1 + length
+      and option.attendees == names_at(people, names, runs[at].start)
+  }
 
   var options = List<MeetingOption>()
-  for at, attendees in take names_in(runs, people, invited) {
+  for at, attendees in take names_in(runs, people, names) {
     options.push(MeetingOption { start: runs[at].start, end: runs[at].end - 1 + length, attendees })
   }
 
@@ -67,6 +206,12 @@ fn Load.starts_for_each(
   length: Int,
 ) -> List<Profile> {
   require length >= 1
+  claim result.size == names.size and are_on_or_off(result)
+  claim every number, name in names {
+    every start in during.start..=during.end - length {
+      (result[number].at(start) == 1) == @can_attend(name, hours, start, length)
+    }
+  }
 
   busy = @blocks_by_owner(during)
   shifts = hours.map(load => load.blocks_by_owner(during))
@@ -86,6 +231,10 @@ fn Load.starts_for_each(
 // room for all of it.
 fn starts_with_room(venue: Venue?, during: Span, length: Int) -> Profile {
   require length >= 1
+  claim every start in earliest..latest {
+    (result.at(start) == 1)
+      == (during.start <= start <= during.end - length and has_venue_room(venue, start, length))
+  }
 
   if venue is some(room) {
     (booked, capacity) = (room.bookings.profile, room.capacity.profile)
@@ -98,8 +247,21 @@ fn starts_with_room(venue: Venue?, during: Span, length: Int) -> Profile {
 
 // Returns each owner's items in a window, as blocks at level 1 whatever they weigh.
 fn Load.blocks_by_owner(self, during: Span) -> Map<Text, List<Step>> {
+  claim every name: Text {
+    every moment in during.start..during.end {
+      (highest_at(result.get(name) else [], moment) > 0) == is_busy(@items, name, moment)
+    }
+  }
+
+  nearby = @items_during(during)
   var blocks = Map<Text, List<Step>>()
-  for item in @items_during(during) {
+  for done, item in nearby {
+    invariant every name: Text {
+      every moment: Int {
+        (highest_at(blocks.get(name) else [], moment) > 0) == is_busy(nearby[..done], name, moment)
+      }
+    }
+
     if item.owner is some(name) {
       blocks.get_or_insert(name, []).push(Step { start: item.start, end: item.end, level: 1 })
     }

@@ -132,6 +132,24 @@ pub fn Profile.nonzero_steps(self) -> List<Step> {
   @steps.filter(step => step.level != 0)
 }
 
+// Returns the earliest moment, and then each one at which the level changes.
+pub fn Profile.changes(self) -> List<Int> {
+  claim every moment in earliest + 1..latest {
+    result.has(moment) == (@at(moment - 1) != @at(moment))
+  }
+
+  starts = @steps.map(step => step.start)
+  prove every moment in earliest + 1..latest {
+    starts.has(moment) == (@at(moment - 1) != @at(moment))
+  } by {
+    spec at = @position_of(moment)
+    prove starts[at] == @steps[at].start
+    prove if @steps[at].start == moment { at > 0 and @at(moment - 1) == @steps[at - 1].level }
+  }
+
+  starts
+}
+
 // Returns the shortest span outside which the level is 0, or 0 to 0 if it's always 0.
 pub fn Profile.extent(self) -> Span {
   claim every moment: Int { result.start <= moment < result.end or @at(moment) == 0 }
