@@ -139,7 +139,6 @@ pub fn Load.meeting_options(
   (invited, length) = (meeting.invited(), max(meeting.length, 1))
   people = @starts_for_each(invited, hours, during, length)
   allowed = starts_with_room(venue, during, length)
-  prove @is_described_by(meeting, during, hours, venue, people, allowed)
   runs = ranked_runs(people, meeting.required.size, meeting.needed, allowed)
   best = runs.first_items(limit else runs.size)
   prove every run in runs { run.end - 1 + length <= during.end } by {

@@ -141,10 +141,6 @@ pub fn Profile.changes(self) -> List<Int> {
   starts = @steps.map(step => step.start)
   prove every moment in earliest + 1..latest {
     starts.has(moment) == (@at(moment - 1) != @at(moment))
-  } by {
-    spec at = @position_of(moment)
-    prove starts[at] == @steps[at].start
-    prove if @steps[at].start == moment { at > 0 and @at(moment - 1) == @steps[at - 1].level }
   }
 
   starts

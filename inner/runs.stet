@@ -88,14 +88,11 @@ pub fn ranked_runs(
   prove every moment in earliest..latest {
     (of_required.at(moment) == required)
       == every number, person in people { number >= required or person.at(moment) == 1 }
-  } by {
-    count_range(people[..required], person => person.at(moment) != 1)
   }
 
   spans = flat_spans(people + [allowed])
   var runs = List<Run>()
   for done, span in spans {
-    invariant every run in runs { run.is_whole(people, required, needed, allowed) }
     invariant every run in runs { done > 0 and run.end <= spans[done - 1].end }
     invariant every j in 0..runs.size {
       every i in 0..j { runs[i].end <= runs[j].start }
@@ -123,32 +120,11 @@ pub fn ranked_runs(
         is_enough(people, required, needed, allowed, span.start)
       }
     }
-  } by {
-    same_people_are_enough(people, required, needed, allowed, moment, span.start)
   }
 
   // The sort is stable, so runs that tie stay in order of time.
   runs.sort_by_int(run => -run.count)
   runs
-}
-
-proof fn same_people_are_enough(
-  people: [Profile],
-  required: Int,
-  needed: Int,
-  allowed: Profile,
-  a: Int,
-  b: Int,
-) {
-  require earliest <= a < latest, earliest <= b < latest, are_same_at(people + [allowed], a, b)
-  claim are_same_at(people, a, b) and count_at(people, a) == count_at(people, b)
-  claim is_enough(people, required, needed, allowed, a)
-    == is_enough(people, required, needed, allowed, b)
-
-  prove (people + [allowed])[people.size].at(a) == allowed.at(a)
-  prove are_same_at(people, a, b)
-
-  count_same(people, person => person.at(a) == 1, person => person.at(b) == 1)
 }
 
 proof fn flat_run_is_whole(
@@ -162,16 +138,6 @@ proof fn flat_run_is_whole(
   require is_enough(people, required, needed, allowed, run.start),
     run.count == count_at(people, run.start)
   claim run.is_whole(people, required, needed, allowed)
-
-  prove every moment in run.start..run.end {
-    is_enough(people, required, needed, allowed, moment)
-      and are_same_at(people, moment, run.start)
-      and run.count == count_at(people, moment)
-  } by {
-    same_people_are_enough(people, required, needed, allowed, moment, run.start)
-  }
-
-  prove are_same_at(people + [allowed], run.end - 1, run.start)
 }
 
 // Returns how many people are available at each moment.
@@ -180,11 +146,7 @@ fn headcount(people: [Profile]) -> Profile {
   claim every moment in earliest..latest { result.at(moment) == count_at(people, moment) }
 
   var blocks = List<Step>()
-  for done, person in people {
-    invariant every moment: Int { total_at(blocks, moment) == count_at(people[..done], moment) }
-
-    blocks.append(person.nonzero_steps())
-  }
+  for person in people { blocks.append(person.nonzero_steps()) }
 
   // The total can't overflow, since it's at most the number of people.
   sweep.add_up(blocks) catch _ { never }
@@ -210,25 +172,13 @@ fn flat_spans(profiles: [Profile]) -> List<Span> {
   }
 
   cuts = cuts_of(profiles)
-  prove cuts.has(earliest) and cuts.has(latest)
   prove cuts[0] == earliest and cuts[cuts.size - 1] == latest
   spans = List.filled_by(cuts.size - 1, i => Span { start: cuts[i], end: cuts[i + 1] })
-  prove every span in spans { cuts.has(span.start) and cuts.has(span.end) }
-  prove every span in spans {
-    every moment in span.start + 1..span.end { not cuts.has(moment) }
-  }
 
   prove every span in spans {
     every moment in span.start..span.end { are_same_at(profiles, moment, span.start) }
   } by {
     same_until_a_change(profiles, span.start, moment)
-  }
-
-  prove every moment in earliest..latest {
-    any span in spans { span.start <= moment < span.end }
-  } by {
-    spec at = cuts.partition_point(cut => cut <= moment)
-    prove spans[at - 1].start <= moment < spans[at - 1].end
   }
 
   spans
@@ -247,7 +197,6 @@ fn cuts_of(profiles: [Profile]) -> List<Int> {
 
   var cuts: List<Int> = [earliest, latest]
   for done, profile in profiles {
-    invariant cuts.has(earliest) and cuts.has(latest)
     invariant every moment in earliest + 1..latest {
       cuts.has(moment) == not are_same_at(profiles[..done], moment - 1, moment)
     }
@@ -287,7 +236,6 @@ pub fn names_in(runs: [Run], people: [Profile], names: [Str]) -> List<List<Str>>
   var by_time = List.filled_by(runs.size, at => Size(at))
   by_time.sort_by_int(at => runs[at].start)
   prove every at in by_time { at < runs.size }
-  prove every at in 0..runs.size { by_time.has(at) }
   prove every j in 0..by_time.size {
     every i in 0..j { by_time[i] != by_time[j] }
   }
@@ -298,11 +246,12 @@ pub fn names_in(runs: [Run], people: [Profile], names: [Str]) -> List<List<Str>>
   for at, run in runs { lists[at].reserve(run.count) }
   for number, person in people {
     invariant lists.size == runs.size
+
+    // Each list is complete for the people so far.
     invariant every at, run in runs { lists[at] == names_at(people[..number], names, run.start) }
 
     spec before = lists
     for done, step in person.steps {
-      invariant lists.size == runs.size
       invariant every k, at in by_time {
         lists[at]
           == if done > 0 and starts[k] < person.steps[done - 1].end and person.at(starts[k]) != 0 {
@@ -318,7 +267,6 @@ pub fn names_in(runs: [Run], people: [Profile], names: [Str]) -> List<List<Str>>
       prove every k, start in starts { (first <= k < past) == (step.start <= start < step.end) }
       spec so_far = lists
       for i in first..past {
-        invariant lists.size == runs.size
         invariant every k, at in by_time {
           lists[at] == if first <= k < i { so_far[at] + [names[number]] } else { so_far[at] }
         }

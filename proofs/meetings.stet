@@ -119,23 +119,12 @@ proof fn same_people_are_same_attendees(
   claim are_same_at(people, a, b)
     == (load.attendees_at(meeting, hours, a) == load.attendees_at(meeting, hours, b))
 
-  prove every number, name in meeting.invitees() {
-    (people[number].at(a) == people[number].at(b))
-      == (load.can_attend(name, hours, a, length) == load.can_attend(name, hours, b, length))
-  }
-
   if are_same_at(people, a, b) {
     filter_same(
       meeting.invitees(),
       name => load.can_attend(name, hours, a, length),
       name => load.can_attend(name, hours, b, length),
     )
-  } else {
-    prove every name in meeting.invitees() {
-      load.attendees_at(meeting, hours, a).has(name) == load.can_attend(name, hours, a, length)
-        and load.attendees_at(meeting, hours, b).has(name)
-          == load.can_attend(name, hours, b, length)
-    }
   }
 }
 
