@@ -28,6 +28,11 @@ pub spec fn Meeting.duration(self) -> Int { max(@length, 1) }
 
 // Everyone once: the required and then the optional, each in the order given.
 pub spec fn Meeting.invitees(self) -> [Text] {
+  claim result.all_distinct(name => name)
+  claim every name: Text {
+    result.has(name) == (@required.has(name) or @optional.has(name))
+  }
+
   @required.keys() + @optional.keys().filter(name => not @required.has(name))
 }
 
@@ -40,6 +45,12 @@ pub spec fn Load.can_attend(self, name: Text, hours: Load?, start: Int, length: 
 }
 
 pub spec fn Load.attendees_at(self, meeting: Meeting, hours: Load?, start: Int) -> [Text] {
+  claim result.all_distinct(name => name)
+  claim every name: Text {
+    result.has(name)
+      == (meeting.invitees().has(name) and @can_attend(name, hours, start, meeting.duration()))
+  }
+
   meeting.invitees().filter(name => @can_attend(name, hours, start, meeting.duration()))
 }
 
@@ -135,6 +146,10 @@ pub fn Load.meeting_options(
   }
 
   claim if limit is some(count) { result.size <= count }
+
+  // A limit saves the work: attendees are listed once, and for no more runs than are returned.
+  claim names_in.calls.size <= 1
+  claim every names_in(listed, _, _) returned _ { listed.size <= result.size }
 
   (invited, length) = (meeting.invited(), max(meeting.length, 1))
   people = @starts_for_each(invited, hours, during, length)
