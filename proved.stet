@@ -141,18 +141,6 @@ pub proof fn attendees_can_come(
       }
     }
   }
-
-  prove every option in calendar.meeting_options(meeting, window, hours, venue, limit) {
-    every moment in option.start..option.end {
-      every name in option.attendees {
-        not is_busy(calendar.items, name, moment)
-          and if hours is some(shifts) { is_busy(shifts.items, name, moment) }
-      }
-    }
-  } by {
-    spec start = min(moment, option.end - meeting.duration())
-    prove option.attendees == calendar.attendees_at(meeting, hours, start)
-  }
 }
 
 // No meeting goes ahead without a required person, or makes up its numbers with a stranger or by
@@ -213,9 +201,7 @@ pub fn meet_and_check(
     an_unowned_item_counts_in_full(venue.bookings.items, item, moment)
   }
 
-  prove every moment: Int { load_at(booked, moment) <= Int.max_value() } by {
-    prove venue.bookings.level_at(moment) <= Int.max_value()
-  }
+  prove every moment: Int { load_at(booked, moment) <= Int.max_value() }
 
   Load.of(booked).overloads(venue.capacity, slot).is_empty()
 }

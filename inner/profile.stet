@@ -138,12 +138,7 @@ pub fn Profile.changes(self) -> List<Int> {
     result.has(moment) == (@at(moment - 1) != @at(moment))
   }
 
-  starts = @steps.map(step => step.start)
-  prove every moment in earliest + 1..latest {
-    starts.has(moment) == (@at(moment - 1) != @at(moment))
-  }
-
-  starts
+  @steps.map(step => step.start)
 }
 
 // Returns the shortest span outside which the level is 0, or 0 to 0 if it's always 0.

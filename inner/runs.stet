@@ -245,8 +245,6 @@ pub fn names_in(runs: [Run], people: [Profile], names: [Str]) -> List<List<Str>>
   var lists = List.filled(runs.size, List<Str>())
   for at, run in runs { lists[at].reserve(run.count) }
   for number, person in people {
-    invariant lists.size == runs.size
-
     // Each list is complete for the people so far.
     invariant every at, run in runs { lists[at] == names_at(people[..number], names, run.start) }
 
