@@ -1,6 +1,6 @@
 // Runs every call on large loads, in the shapes that would make a careless version quadratic.
 
-import atonce { Booking, Capacity, CapacityChange, Item, Load, Span }
+import atonce { Booking, Capacity, CapacityChange, Item, Load, Meeting, Span }
 
 const count = 1_000_000
 
@@ -53,6 +53,13 @@ fn check(name: Str, expected: Expected, item_at: fn(Int) -> Item) {
 
   if not load.free_throughout(everyone, window).is_empty() {
     panic("{name}: someone is never busy")
+  }
+
+  meeting = Meeting { optional: everyone, length: 1, needed: 0 }
+  [best] = load.meeting_options(meeting, window, limit: 1) else panic("{name}: there's no option")
+  free = load.free_throughout(everyone, Span { start: best.start, end: best.end })
+  if best.attendees.size != free.size or (quiet > 0 and free.size != everyone.size) {
+    panic("{name}: the best option is wrong")
   }
 
   Console.print("{name}: built in {built - started}, and queried in {Clock.monotonic() - built}")
