@@ -1,5 +1,5 @@
 # atonce: How Many at Once
-A Stet package that turns weighted spans, such as parked cars, calls or meetings, into a step-by-step profile of load. From that it finds peaks, overloads, the time spent at each level, openings for a new booking, and stretches when enough people are free.
+A Stet package that turns weighted spans, such as parked cars, calls or meetings, into a step-by-step profile of load. From that it finds peaks, overloads, the time spent at each level, openings for a new booking, stretches when enough people are free, and the best times for a meeting.
 
 Add it to your program with `stet add PATH_TO_THIS_FOLDER local/atonce`, and then:
 
@@ -28,6 +28,49 @@ fn main() {
 
 demo/main.stet uses more of it, on a day in a call center. Build that with `stet build demo/main.stet -o tmp/demo`, and run `tmp/demo`.
 
+## Finding a meeting
+```stet
+import local/atonce { Capacity, Item, Load, Meeting, Span, Venue }
+
+fn main() {
+  calendar = Load.of([
+    Item { start: 9, end: 10, owner: "Ann" },
+    Item { start: 10, end: 12, owner: "Cy" },
+    Item { start: 12, end: 13, owner: "Bo" },
+  ])
+  hours = Load.of([
+    Item { start: 8, end: 17, owner: "Ann" },
+    Item { start: 8, end: 17, owner: "Bo" },
+    Item { start: 8, end: 15, owner: "Cy" },
+  ])
+  bookings = Load.of([Item { start: 15, end: 16 }])
+  room = Venue { bookings, capacity: Capacity.fixed(1) }
+
+  review = Meeting {
+    required: Set.of(["Ann"]),
+    optional: Set.of(["Bo", "Cy"]),
+    length: 2,
+    needed: 2,
+  }
+
+  day = Span { start: 8, end: 18 }
+  for option in calendar.meeting_options(review, day, hours, room, limit: 2) {
+    // Prints "13 to 15: Ann, Bo, Cy" and "10 to 12: Ann, Bo".
+    Console.print("{option.start} to {option.end}: {option.attendees.join(", ")}")
+  }
+}
+```
+
+That's demo/meeting.stet. Only the `Meeting` and the window have to be given.
+
+- A `Meeting` has `required` and `optional` people, a `length`, and the number `needed`, which includes the required ones and is 1 by default.
+- Someone can attend if they're free for the whole meeting. With `hours`, a load of shifts, they have to be working for all of it too.
+- A `Venue` has a load of `bookings`, a `capacity`, and the `weight` that the meeting takes, which is 1 by default. It has to have room for the whole meeting.
+- Each `MeetingOption` stands for a run of starts at which the same people can attend. The meeting fits anywhere from its `start` to its `end`, so options may overlap. Its `attendees` are the required and then the optional, each in the order given.
+- Options with the most attendees come first, and then the earliest. If nothing will do, the list is empty.
+
+A year of 200,000 items for 200 people, starting at any minute, has about 250,000 options. Listing them all takes about a second and 700 MB, so give a `limit` if you only want the best. To keep it that cheap, the attendees' names are borrowed from the `Meeting`. If they have to outlive it, copy them with `option.attendees.map(name => Text(name))`.
+
 ## The calls
 A moment is any Int, in a unit that you choose. A span includes its start but not its end. An `Item` has a `start`, an `end`, a `weight` (1 by default) and an optional `owner`. Where one owner's items overlap, only the heaviest counts.
 
@@ -49,8 +92,9 @@ If you don't know an item's owner, you must give it no owner, and then it counts
 | `load.openings(capacity, booking, during)` | Each stretch that can take a `Booking`, which has a `length`, a `weight` and an optional `owner`. It fits anywhere inside one. |
 | `load.free_stretches(participants, needed, during, length)` | Each stretch in which at least `needed` of these owners are free at every moment. They may not be the same ones throughout. |
 | `load.free_throughout(participants, during)` | Those who are free for the whole of a span, as a meeting needs, in the order given. |
+| `load.meeting_options(meeting, during, hours, venue, limit)` | The times at which a `Meeting` can be held, best first, each with who can attend. |
 
-`during` is a `Span`, and results are cut to fit it. The last three calls need one, and for the others it defaults to the load's extent. A `Span` can't end before it starts, and the numbers that you ask about, such as a booking's weight, are `Amount`s, which can't be negative. Making a bad one panics, so test outside input first.
+`during` is a `Span`, and results are cut to fit it. The last four calls need one, and for the others it defaults to the load's extent. A `Span` can't end before it starts, and the numbers that you ask about, such as a booking's weight, are `Amount`s, which can't be negative. Making a bad one panics, so test outside input first.
 
 A load never changes, so after a booking, build a new one. That takes n log n time, or about half a second for a million items. A query searches for its window, and only looks at the steps and items in it, so it's fine to ask about each day or each overload in turn.
 
@@ -66,6 +110,9 @@ For all inputs, of every call that returns:
 - No overload is missed or made up, and its excess is exactly how far above capacity it gets at its worst.
 - An opening is long enough, and booking any part of it leaves the load within capacity for the whole booking. Every slot that would do is inside an opening.
 - A free stretch is long enough, and has enough participants free at every moment. Every slot that would do is inside one. `free_throughout` returns exactly those who are free at every moment of the span, in the order given.
+- Wherever a meeting is put in an option, it's inside the window, and the attendees are exactly the invited people who are free for all of it, and working if hours were given. They're in the order of their invitations and once each, include every required person and are enough. Booking any part of an option leaves the venue within capacity for the whole booking.
+- Options come with the most attendees first and then the earliest. Each is as long as it can be, and no two share a start. Every start that will do is in one, unless the limit was reached by options that are all better, and a limit is kept to.
+- `meeting_options` makes one pass that lists attendees, for no more options than it returns. That a limit saves the time is only tested.
 - A booking in an empty name counts in full, and a participant of that name is always free.
 - A changing capacity is always at the level of its latest change, or at its initial level before the first. A fixed one never changes, and one that follows a load is always at that load's level.
 - Items are refused if and only if one ends before it starts, has a negative weight or has an empty owner, or a total doesn't fit in an Int. Capacity changes are refused if and only if one is negative or two disagree about a moment. The reason that's given is a true one, of the position or moment that it names, though if there are several, it may be any of them. No arithmetic overflows.
@@ -78,6 +125,8 @@ A `Span` that ends before it starts, or a negative `Amount`, panics as the calle
 ## What's only tested
 - No query scans the load outside its window. test/narrow.stet fails if narrow queries are much slower on a large load than on a small one.
 - A `limit` on peaks saves the work of gathering the others' contributors. test/limit.stet fails if the first of a car park's 100,000 peaks takes much longer than listing its steps.
+- A `limit` on a meeting's options saves the work of listing the others' attendees. test/limit.stet fails if the first of about 200,000 takes much longer for 2,000 people than for 2.
+- The speed of finding a meeting. test/year.stet fails if a year's options, or those of a crowd of 100,000, take far longer than building their load.
 - The speed of `Load.of` and of queries about a whole load. test/large.stet runs them on a million items, in shapes that would make a careless version quadratic.
 - The wording of the six error messages (tests/messages.tests).
 
