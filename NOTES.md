@@ -1,7 +1,7 @@
 # Notes
 
 ## Open questions about the spec
-None.
+- **May an option on a grid run across a clash that falls between two of its meetings?** That can only happen if the grid is longer than the meeting. Say that Ann is busy from 15 to 30, the length is 15, the grid is 30, and the window is 0 to 45. Starts 0 and 30 both do, so a run that's "as long as it can be" would be one option, 0 to 45 with Ann. But she isn't free for a meeting put at 15, which breaks rule 10. We keep rule 10, and give 0 to 15 and 30 to 45. No start is lost, but there are more options, and each counts toward a limit. The alternative is for rule 10 to cover only meetings that start on the grid.
 
 ## Rules that must always hold
 1. A step's level is the total weight that's active at every moment of it, and an owner's overlapping spans count once.
@@ -14,9 +14,11 @@ None.
 8. Items are never merged because their owners are blank. Such a load is always refused, and if that's the reason given, the position is that of an item with an empty owner.
 9. Asking for the first few peaks never costs the contributors of the rest.
 10. Wherever I put a meeting inside an option, everyone listed is free, and working if hours were given, for all of it. They include every required person and are enough, and the venue stays within capacity.
-11. With no limit, every start that will do belongs to exactly one option, which leaves out nobody who could attend.
+11. With no limit, every start on the grid that will do belongs to exactly one option, which leaves out nobody who could attend at that start.
 12. A limit never drops a better option for a worse one.
 13. Asking for the first few options never costs the attendee lists of the rest.
+14. Every option's first and last starts are on the grid.
+15. If I give no grid, every moment is on it, and finding a meeting is no slower for there being grids.
 
 ## Other rules
 - An owner's overlapping spans weigh as much as the heaviest.
@@ -45,3 +47,5 @@ None.
 - A venue takes a meeting as it would a booking with no owner, even if an attendee owns one of its bookings. The meeting's weight doesn't depend on how many attend.
 - A venue's bookings don't make their owners busy. Only the calendar does.
 - An option ends where the people who can attend change, even if their number doesn't.
+- A meeting's grid is counted from moment 0 in both directions, and a grid of 0 is the same as 1. A meeting needn't end on it.
+- An option on a grid also ends where, between one meeting's end and the next start, an attendee is busy or off duty, or the venue has no room. Nothing else that happens off the grid ends one.
