@@ -4,19 +4,24 @@ part of atonce
 
 // Who is invited, and for how long. A name in both sets is required, and counts once. At least
 // `needed` people have to attend, including the required ones. A length of 0 is the same as 1.
+//
+// The meeting can only start at a multiple of `grid`, counted from moment 0 in both directions. It
+// needn't end at one. A grid of 0 is the same as 1.
 pub data Meeting {
   required: Set<Text> = Set(),
   optional: Set<Text> = Set(),
   length: Amount,
   needed: Amount = 1,
+  grid: Amount = 1,
 }
 
 // Where a meeting is held. The meeting takes `weight` of its capacity, however many attend. A Venue
 // only borrows its bookings and capacity, so making one takes no time, however large they are.
 pub data Venue { bookings: read Load, capacity: read Capacity, weight: Amount = 1 }
 
-// The meeting fits anywhere from start up to end, and the same people can attend wherever it's put.
-// Their names are borrowed from the Meeting, since a year's options can list tens of millions.
+// The meeting fits anywhere from start up to end, and the attendees can come wherever it's put. Its
+// first and last starts are on the grid, and nobody else could attend at any that's on the grid.
+// The names are borrowed from the Meeting, since a year's options can list tens of millions.
 pub data MeetingOption { start: Int, end: Int, attendees: List<Str> }
 
 // Whether an option comes before one that has this many attendees and this start.
@@ -25,6 +30,8 @@ pub spec fn MeetingOption.beats(self, count: Int, start: Int) -> Bool {
 }
 
 pub spec fn Meeting.duration(self) -> Int { max(@length, 1) }
+
+pub spec fn Meeting.spacing(self) -> Int { max(@grid, 1) }
 
 // Everyone once: the required and then the optional, each in the order given.
 pub spec fn Meeting.invitees(self) -> [Text] {
@@ -71,11 +78,33 @@ pub spec fn Load.will_do(
   venue: Venue?,
   start: Int,
 ) -> Bool {
-  during.start <= start
+  is_on_grid(start, meeting.spacing())
+    and during.start <= start
     and start + meeting.duration() <= during.end
     and (every name in meeting.required { @can_attend(name, hours, start, meeting.duration()) })
     and @attendees_at(meeting, hours, start).size >= meeting.needed
     and has_venue_room(venue, start, meeting.duration())
+}
+
+// Whether a start and the next one on the grid belong in the same option. If the grid is longer
+// than the meeting, there's a gap between the two meetings. A caller may book any part of an
+// option, so the attendees and the venue have to be available in the gap too.
+pub spec fn Load.joins_next(
+  self,
+  meeting: Meeting,
+  during: Span,
+  hours: Load?,
+  venue: Venue?,
+  start: Int,
+) -> Bool {
+  (next, end) = (start + meeting.spacing(), start + meeting.duration())
+  attendees = @attendees_at(meeting, hours, start)
+  @will_do(meeting, during, hours, venue, start)
+    and @will_do(meeting, during, hours, venue, next)
+    and attendees == @attendees_at(meeting, hours, next)
+    and (next <= end
+      or (has_venue_room(venue, end, next - end)
+        and every name in attendees { @can_attend(name, hours, end, next - end) }))
 }
 
 fn Meeting.invited(self) -> List<Str> {
@@ -105,25 +134,36 @@ pub fn Load.meeting_options(
   from meeting
 
   spec duration = meeting.duration()
+  spec spacing = meeting.spacing()
 
-  // Wherever the meeting is put in an option, it will do, and the attendees are just those who can
-  // attend, in the order of their invitations.
+  // An option's first and last starts are on the grid.
+  claim every option in result {
+    is_on_grid(option.start, spacing) and is_on_grid(option.end - duration, spacing)
+  }
+
+  // Each of its starts on the grid will do, and the attendees are just those who can attend, in the
+  // order of their invitations.
   claim every option in result {
     option.end - option.start >= duration and every start in option.start..=option.end - duration {
-      @will_do(meeting, during, hours, venue, start)
-        and option.attendees == @attendees_at(meeting, hours, start)
+      if is_on_grid(start, spacing) {
+        @will_do(meeting, during, hours, venue, start)
+          and option.attendees == @attendees_at(meeting, hours, start)
+      }
     }
+  }
+
+  // The attendees and the venue are available for all of it, even between the points of the grid.
+  claim every option in result {
+    has_venue_room(venue, option.start, option.end - option.start)
+      and every name in option.attendees {
+        @can_attend(name, hours, option.start, option.end - option.start)
+      }
   }
 
   // Each is as long as it can be.
   claim every option in result {
-    not @will_do(meeting, during, hours, venue, option.start - 1)
-      or option.attendees != @attendees_at(meeting, hours, option.start - 1)
-  }
-
-  claim every option in result {
-    not @will_do(meeting, during, hours, venue, option.end - duration + 1)
-      or option.attendees != @attendees_at(meeting, hours, option.end - duration + 1)
+    not @joins_next(meeting, during, hours, venue, option.start - spacing)
+      and not @joins_next(meeting, during, hours, venue, option.end - duration)
   }
 
   // The best come first, and no two share a start.
@@ -151,10 +191,12 @@ pub fn Load.meeting_options(
   claim names_in.calls.size <= 1
   claim every names_in(listed, _, _) returned _ { listed.size <= result.size }
 
-  (invited, length) = (meeting.invited(), max(meeting.length, 1))
-  people = @starts_for_each(invited, hours, during, length)
-  allowed = starts_with_room(venue, during, length)
-  runs = ranked_runs(people, meeting.required.size, meeting.needed, allowed)
+  // Each profile is trimmed to the grid before they're compared, so someone who could only attend
+  // between two of its points doesn't end a run.
+  (invited, length, grid) = (meeting.invited(), max(meeting.length, 1), max(meeting.grid, 1))
+  people = @starts_for_each(invited, hours, during, length, grid)
+  allowed = starts_with_room(venue, during, length, grid)
+  runs = runs_on_grid(ranked_runs(people, meeting.required.size, meeting.needed, allowed), grid)
   best = runs.first_items(limit else runs.size)
   prove every run in runs { run.end - 1 + length <= during.end } by {
     prove is_enough(people, meeting.required.size, meeting.needed, allowed, run.end - 1)
@@ -211,20 +253,20 @@ fn options_for(runs: [Run], people: [Profile], names: [Str], length: Int) -> Lis
   options
 }
 
-// Returns a profile for each name, which is 1 at the starts at which they could attend.
+// Returns a profile for each name, which is 1 at the starts on a grid at which they could attend,
+// and between two of those if they're available throughout.
 fn Load.starts_for_each(
   self,
   names: [Str],
   hours: read Load?,
   during: Span,
   length: Int,
+  grid: Grid,
 ) -> List<Profile> {
   require length >= 1
   claim result.size == names.size and are_on_or_off(result)
   claim every number, name in names {
-    every start in during.start..=during.end - length {
-      (result[number].at(start) == 1) == @can_attend(name, hours, start, length)
-    }
+    @describes_person(result[number], name, hours, during, length, grid)
   }
 
   busy = @blocks_by_owner(during)
@@ -237,25 +279,36 @@ fn Load.starts_for_each(
       Builder.new().finish(1)
     }
 
-    starts_where(taken, working, during, length, (items, on_duty) => items == 0 and on_duty > 0)
+    starts_where(
+      taken,
+      working,
+      during,
+      length,
+      grid,
+      (items, on_duty) => items == 0 and on_duty > 0,
+    )
   })
 }
 
-// Returns a profile that's 1 at the starts at which a meeting is inside a window, and any venue has
-// room for all of it.
-fn starts_with_room(venue: Venue?, during: Span, length: Int) -> Profile {
+// Returns a profile that's 1 at the starts on a grid at which a meeting is inside a window, and any
+// venue has room for all of it. It's 1 between two of those if there's room throughout.
+fn starts_with_room(venue: Venue?, during: Span, length: Int, grid: Grid) -> Profile {
   require length >= 1
-  claim every start in earliest..latest {
-    (result.at(start) == 1)
-      == (during.start <= start <= during.end - length and has_venue_room(venue, start, length))
-  }
+  claim describes_venue(result, venue, during, length, grid)
 
   if venue is some(room) {
     (booked, capacity) = (room.bookings.profile, room.capacity.profile)
-    starts_where(booked, capacity, during, length, (level, limit) => level <= limit - room.weight)
+    starts_where(
+      booked,
+      capacity,
+      during,
+      length,
+      grid,
+      (level, limit) => level <= limit - room.weight,
+    )
   } else {
     empty = Builder.new().finish(0)
-    starts_where(empty, empty, during, length, (_, _) => true)
+    starts_where(empty, empty, during, length, grid, (_, _) => true)
   }
 }
 

@@ -2,6 +2,7 @@
 //
 // Each person has a profile, which is 1 where they're available and 0 elsewhere.
 
+import ./grid { Grid, trim_to_grid }
 import ./profile { Profile, total_at }
 import ./spans { Amount, Span, Step, earliest, latest }
 import ./sweep
@@ -125,6 +126,14 @@ pub fn ranked_runs(
   // The sort is stable, so runs that tie stay in order of time.
   runs.sort_by_int(run => -run.count)
   runs
+}
+
+// Trims each run to its points on a grid, and leaves out those that have none.
+pub fn runs_on_grid(runs: [Run], grid: Grid) -> List<Run> {
+  runs.filter_map(run => {
+    part = try trim_to_grid(Span { start: run.start, end: run.end }, grid)
+    Run { start: part.start, end: part.end, count: run.count }
+  })
 }
 
 proof fn flat_run_is_whole(

@@ -2,6 +2,41 @@
 
 part of atonce
 
+// Whether a profile is 1 at just the starts for which someone is available in a window, from the
+// point of the grid before to the end of a meeting at the point after.
+spec fn Load.describes_person(
+  self,
+  profile: Profile,
+  name: Text,
+  hours: Load?,
+  during: Span,
+  length: Int,
+  grid: Grid,
+) -> Bool {
+  every start in earliest..latest {
+    (first, end) = (point_before(start, grid), point_after(start, grid) + length)
+    (profile.at(start) == 1)
+      == (during.start <= first
+        and end <= during.end
+        and @can_attend(name, hours, first, end - first))
+  }
+}
+
+// The same, for a venue's room.
+spec fn describes_venue(
+  profile: Profile,
+  venue: Venue?,
+  during: Span,
+  length: Int,
+  grid: Grid,
+) -> Bool {
+  (every start: Int { profile.at(start) <= 1 }) and every start in earliest..latest {
+    (first, end) = (point_before(start, grid), point_after(start, grid) + length)
+    (profile.at(start) == 1)
+      == (during.start <= first and end <= during.end and has_venue_room(venue, first, end - first))
+  }
+}
+
 // Whether the profiles say who can attend at each start, and where the meeting is allowed.
 spec fn Load.is_described_by(
   self,
@@ -12,18 +47,13 @@ spec fn Load.is_described_by(
   people: [Profile],
   allowed: Profile,
 ) -> Bool {
-  length = meeting.duration()
+  (length, grid) = (meeting.duration(), meeting.spacing())
   people.size == meeting.invitees().size
     and are_on_or_off(people)
     and (every number, name in meeting.invitees() {
-      every start in during.start..=during.end - length {
-        (people[number].at(start) == 1) == @can_attend(name, hours, start, length)
-      }
+      @describes_person(people[number], name, hours, during, length, grid)
     })
-    and every start in earliest..latest {
-      (allowed.at(start) == 1)
-        == (during.start <= start <= during.end - length and has_venue_room(venue, start, length))
-    }
+    and describes_venue(allowed, venue, during, length, grid)
 }
 
 // The first three claims of meeting_options, for one option.

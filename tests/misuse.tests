@@ -32,6 +32,7 @@ test "an amount can be 0, but it can't be negative" {
     panics(() => load().free_stretches(team, 1, day, length: amount).size),
     panics(() => load().meeting_options(Meeting { length: amount }, day).size),
     panics(() => load().meeting_options(Meeting { length: 1, needed: amount }, day).size),
+    panics(() => load().meeting_options(Meeting { length: 1, grid: amount }, day).size),
     panics(() => load().meeting_options(Meeting { length: 1 }, day, limit: amount).size),
     panics(() => {
       venue = Venue { bookings: load(), capacity: room, weight: amount }
@@ -39,5 +40,5 @@ test "an amount can be 0, but it can't be negative" {
     }),
   ]
 
-  expect refused == [amount < 0; 10]
+  expect refused == [amount < 0; 11]
 }

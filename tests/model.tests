@@ -157,6 +157,13 @@ pub fn is_free(items: [Item], name: Str, moment: Int) -> Bool {
   not items.any(item => item.owner == name and item.start <= moment < item.end)
 }
 
+fn is_available(items: [Item], shifts: List<Item>?, name: Str, span: Span) -> Bool {
+  moments(span).all(moment => {
+    is_working = if shifts is some(all) { not is_free(all, name, moment) } else { true }
+    is_working and is_free(items, name, moment)
+  })
+}
+
 pub data Invitation { guests: List<(Small, Small)>, length: Small, needed: Small }
 
 // Most of those who are invited are optional, so that there's often more than one option.
@@ -170,7 +177,8 @@ pub fn Invitation.meeting(self) -> Meeting {
   meeting
 }
 
-// Tries each start in turn, and stretches the last option if it ends at the start before.
+// Tries each start on the grid in turn. It stretches the last option if that ends with the start
+// before, has the same attendees, and would still be safe to book in any part.
 pub fn meeting_options(
   items: [Item],
   meeting: Meeting,
@@ -183,20 +191,21 @@ pub fn meeting_options(
   var invited = List<Str>(), options = List<MeetingOption>()
   for name in meeting.required { invited.push_unique(name) }
   for name in meeting.optional { invited.push_unique(name) }
-  for start in moments(window) {
+  grid = max(meeting.grid, 1)
+  for start in moments(window).filter(moment => moment % grid == 0) {
     slot = between(start, start + max(meeting.length, 1))
-    attendees = invited.filter(name => moments(slot).all(moment => {
-      is_working = if shifts is some(all) { not is_free(all, name, moment) } else { true }
-      is_working and is_free(items, name, moment)
-    }))
-
+    attendees = invited.filter(name => is_available(items, shifts, name, slot))
     will_do = slot.end <= window.end
       and meeting.required.all(name => attendees.has(name))
       and attendees.size >= meeting.needed
       and moments(slot).all(moment => has_room(moment))
     if not will_do { continue }
 
-    if options.last() is some(last) and last.end == slot.end - 1 and last.attendees == attendees {
+    if options.last() is some(last)
+        and slot.end - last.end == grid
+        and last.attendees == attendees
+        and attendees.all(name => is_available(items, shifts, name, between(last.start, slot.end)))
+        and moments(between(last.start, slot.end)).all(moment => has_room(moment)) {
       options[options.size - 1].end = slot.end
     } else {
       options.push(MeetingOption { start, end: slot.end, attendees })
