@@ -4,6 +4,7 @@
 import atonce { Capacity, Item, Load, Meeting, Span, Venue }
 import random
 
+const minute_ns = 60_000_000_000
 const day = 24 * 60
 const year = Span { start: 0, end: 365 * day }
 
@@ -23,12 +24,18 @@ fn check(name: Str, items: [Item], count_options: fn(Load) -> Size) {
 }
 
 // Checks a sample of the options against the question that a caller had to ask before.
-fn checked_count(calendar: Load, meeting: Meeting) -> Size {
-  options = calendar.meeting_options(meeting, year)
+fn checked_count(calendar: Load, meeting: Meeting, window: Span = year) -> Size {
+  options = calendar.meeting_options(meeting, window)
   for at in 0..options.size by 10_000 {
     option = options[at]
     free = calendar.free_throughout(meeting.optional, Span { start: option.start, end: option.end })
     if option.attendees.join(" ") != free.keys().join(" ") { panic("option {at} is wrong") }
+  }
+
+  if options.any(
+    option => option.start % meeting.grid != 0 or (option.end - meeting.length) % meeting.grid != 0
+  ) {
+    panic("an option is off the grid")
   }
 
   if options.is_empty() { panic("there are no options") }
@@ -48,6 +55,21 @@ fn check_busy_year() {
 
   meeting = Meeting { optional: Set.of(names), length: 60 }
   check("a year", items, calendar => checked_count(calendar, meeting))
+  check("a year, on the half hour", items, calendar => checked_count(calendar, Meeting {
+    ..meeting,
+    grid: 30,
+  }))
+
+  // This window has over 10^15 points of its grid.
+  fine =
+    items.map(item => Item { ..item, start: item.start * minute_ns, end: item.end * minute_ns })
+  check("a year in nanoseconds, on a grid of 7", fine, calendar => {
+    checked_count(
+      calendar,
+      Meeting { ..meeting, length: 60 * minute_ns, grid: 7 },
+      Span { start: 0, end: year.end * minute_ns },
+    )
+  })
 
   hours = Load.of(List.filled_by(365 * names.size, i => {
     start = i / names.size * day + 6 * 60 + i % names.size
