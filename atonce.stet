@@ -16,7 +16,7 @@ import ./inner/levels
 import ./inner/peaks { contributes }
 import ./inner/profile { Builder, Profile, combine, is_staircase }
 import ./inner/runs { Run, are_on_or_off, are_same_at, count_at, is_enough, names_at, names_in }
-import ./inner/runs { ranked_runs, runs_on_grid }
+import ./inner/runs { is_steady, ranked_runs }
 import ./inner/skyline { highest_at, outline }
 import ./inner/spans { earliest, latest }
 import ./inner/starts { starts_where }

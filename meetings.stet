@@ -196,7 +196,7 @@ pub fn Load.meeting_options(
   (invited, length, grid) = (meeting.invited(), max(meeting.length, 1), max(meeting.grid, 1))
   people = @starts_for_each(invited, hours, during, length, grid)
   allowed = starts_with_room(venue, during, length, grid)
-  runs = runs_on_grid(ranked_runs(people, meeting.required.size, meeting.needed, allowed), grid)
+  runs = ranked_runs(people, meeting.required.size, meeting.needed, allowed, grid)
   best = runs.first_items(limit else runs.size)
   prove every run in runs { run.end - 1 + length <= during.end } by {
     prove is_enough(people, meeting.required.size, meeting.needed, allowed, run.end - 1)

@@ -2,7 +2,7 @@
 //
 // Each person has a profile, which is 1 where they're available and 0 elsewhere.
 
-import ./grid { Grid, trim_to_grid }
+import ./grid { Grid, is_on_grid, point_after, point_before, trim_to_grid }
 import ./profile { Profile, total_at }
 import ./spans { Amount, Span, Step, earliest, latest }
 import ./sweep
@@ -37,23 +37,36 @@ pub spec fn is_enough(
     and count_at(people, moment) >= needed
 }
 
-// Whether the same people are enough throughout a run, and it couldn't be any longer.
+// Whether the same people are enough from one moment to another, including both.
+pub spec fn is_steady(
+  people: [Profile],
+  required: Int,
+  needed: Int,
+  allowed: Profile,
+  first: Int,
+  last: Int,
+) -> Bool {
+  every moment in first..=last {
+    is_enough(people, required, needed, allowed, moment) and are_same_at(people, moment, first)
+  }
+}
+
+// Whether a run goes from one point of a grid to another, the same people are enough throughout,
+// and it couldn't reach another point.
 pub spec fn Run.is_whole(
   self,
   people: [Profile],
   required: Int,
   needed: Int,
   allowed: Profile,
+  grid: Grid,
 ) -> Bool {
-  (every moment in @start..@end {
-    is_enough(people, required, needed, allowed, moment)
-      and are_same_at(people, moment, @start)
-      and @count == count_at(people, moment)
-  })
-    and not (is_enough(people, required, needed, allowed, @start - 1)
-      and are_same_at(people, @start - 1, @start))
-    and not (is_enough(people, required, needed, allowed, @end)
-      and are_same_at(people, @end, @start))
+  is_on_grid(@start, grid)
+    and is_on_grid(@end - 1, grid)
+    and is_steady(people, required, needed, allowed, @start, @end - 1)
+    and (every moment in @start..@end { @count == count_at(people, moment) })
+    and not is_steady(people, required, needed, allowed, @start - grid, @start)
+    and not is_steady(people, required, needed, allowed, @end - 1, @end - 1 + grid)
 }
 
 // Whether the runs with the most people come first, and then the earliest, and no two overlap.
@@ -68,19 +81,21 @@ pub spec fn are_ranked(runs: [Run]) -> Bool {
 }
 
 // Returns the runs in which `allowed` is 1, the first `required` people are all available, and at
-// least `needed` are in total. Those with the most people come first, and then the earliest.
+// least `needed` are in total. Those with the most people come first, and then the earliest. Each
+// is trimmed to its points on a grid, and is left out if it has none.
 pub fn ranked_runs(
   people: [Profile],
   required: Size,
   needed: Amount,
   allowed: Profile,
+  grid: Grid,
 ) -> List<Run> {
   require required <= people.size
   proved require are_on_or_off(people)
-  claim every run in result { run.is_whole(people, required, needed, allowed) }
+  claim every run in result { run.is_whole(people, required, needed, allowed, grid) }
   claim are_ranked(result)
   claim every moment in earliest..latest {
-    if is_enough(people, required, needed, allowed, moment) {
+    if is_on_grid(moment, grid) and is_enough(people, required, needed, allowed, moment) {
       any run in result { run.start <= moment < run.end }
     }
   }
@@ -100,17 +115,22 @@ pub fn ranked_runs(
     }
 
     invariant every i in 0..done {
-      if is_enough(people, required, needed, allowed, spans[i].start) {
-        any run in runs { run.start == spans[i].start and run.end == spans[i].end }
+      if is_enough(people, required, needed, allowed, spans[i].start)
+          and point_after(spans[i].start, grid) < spans[i].end {
+        any run in runs {
+          run.start == point_after(spans[i].start, grid)
+            and run.end - 1 == point_before(spans[i].end - 1, grid)
+        }
       }
     }
 
+    part = trim_to_grid(span, grid) else continue
     count = of_all.level_at(span.start)
     if count >= needed
         and of_required.level_at(span.start) == required
         and allowed.level_at(span.start) == 1 {
-      run = Run { start: span.start, end: span.end, count }
-      proof flat_run_is_whole(people, required, needed, allowed, run)
+      run = Run { start: part.start, end: part.end, count }
+      proof flat_run_is_whole(people, required, needed, allowed, grid, span, run)
       runs.push(run)
     }
   }
@@ -128,25 +148,21 @@ pub fn ranked_runs(
   runs
 }
 
-// Trims each run to its points on a grid, and leaves out those that have none.
-pub fn runs_on_grid(runs: [Run], grid: Grid) -> List<Run> {
-  runs.filter_map(run => {
-    part = try trim_to_grid(Span { start: run.start, end: run.end }, grid)
-    Run { start: part.start, end: part.end, count: run.count }
-  })
-}
-
 proof fn flat_run_is_whole(
   people: [Profile],
   required: Int,
   needed: Int,
   allowed: Profile,
+  grid: Grid,
+  span: Span,
   run: Run,
 ) {
-  require is_flat(people + [allowed], run.start, run.end)
-  require is_enough(people, required, needed, allowed, run.start),
-    run.count == count_at(people, run.start)
-  claim run.is_whole(people, required, needed, allowed)
+  require is_flat(people + [allowed], span.start, span.end)
+  require is_enough(people, required, needed, allowed, span.start),
+    run.count == count_at(people, span.start)
+  require run.start == point_after(span.start, grid),
+    run.end - 1 == point_before(span.end - 1, grid)
+  claim run.is_whole(people, required, needed, allowed, grid)
 }
 
 // Returns how many people are available at each moment.

@@ -170,7 +170,7 @@ proof fn whole_run_makes_whole_option(
   option: MeetingOption,
 ) {
   require load.is_described_by(meeting, during, hours, venue, people, allowed)
-  require run.is_whole(people, meeting.required.size, meeting.needed, allowed)
+  require run.is_whole(people, meeting.required.size, meeting.needed, allowed, meeting.spacing())
   require option.start == run.start, option.end == run.end - 1 + meeting.duration()
   require option.attendees == names_at(people, meeting.invitees(), run.start)
   claim load.is_whole_option(meeting, during, hours, venue, option)
