@@ -4,13 +4,39 @@ import ./spans { Span }
 
 pub type Grid = Int where it >= 1
 
-pub spec fn is_on_grid(moment: Int, grid: Grid) -> Bool { moment % grid == 0 }
+pub spec fn is_on_grid(moment: Int, grid: Grid) -> Bool {
+  opaque
+
+  moment % grid == 0
+}
 
 // The last point of a grid that isn't after a moment. Like the next, it may not fit in an Int.
-pub spec fn point_before(moment: Int, grid: Grid) -> Int { moment.floor_div(grid) * grid }
+pub spec fn point_before(moment: Int, grid: Grid) -> Int {
+  opaque
+
+  claim moment - grid < result <= moment and is_on_grid(result, grid)
+
+  moment.floor_div(grid) * grid
+}
 
 // The first point of a grid that isn't before a moment.
-pub spec fn point_after(moment: Int, grid: Grid) -> Int { moment.ceil_div(grid) * grid }
+pub spec fn point_after(moment: Int, grid: Grid) -> Int {
+  opaque
+
+  claim moment <= result < moment + grid and is_on_grid(result, grid)
+
+  moment.ceil_div(grid) * grid
+}
+
+pub proof fn points_are_a_grid_apart(a: Int, b: Int, grid: Grid) {
+  about is_on_grid(a, grid), is_on_grid(b, grid)
+  claim if is_on_grid(a, grid) and is_on_grid(b, grid) and a < b { a + grid <= b }
+}
+
+pub proof fn neighbors_are_on_grid(point: Int, grid: Grid) {
+  require is_on_grid(point, grid)
+  claim is_on_grid(point - grid, grid) and is_on_grid(point + grid, grid)
+}
 
 // Returns the shortest span that has all of a span's points on a grid, or none if there are none.
 pub fn trim_to_grid(span: Span, grid: Grid) -> Span? {

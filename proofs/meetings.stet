@@ -56,7 +56,7 @@ spec fn Load.is_described_by(
     and describes_venue(allowed, venue, during, length, grid)
 }
 
-// The first three claims of meeting_options, for one option.
+// The first four claims of meeting_options, for one option.
 spec fn Load.is_whole_option(
   self,
   meeting: Meeting,
@@ -65,16 +65,22 @@ spec fn Load.is_whole_option(
   venue: Venue?,
   option: MeetingOption,
 ) -> Bool {
-  last = option.end - meeting.duration()
-  option.start <= last
+  (last, grid) = (option.end - meeting.duration(), meeting.spacing())
+  is_on_grid(option.start, grid)
+    and is_on_grid(last, grid)
+    and option.start <= last
     and (every start in option.start..=last {
-      @will_do(meeting, during, hours, venue, start)
-        and option.attendees == @attendees_at(meeting, hours, start)
+      if is_on_grid(start, grid) {
+        @will_do(meeting, during, hours, venue, start)
+          and option.attendees == @attendees_at(meeting, hours, start)
+      }
     })
-    and (not @will_do(meeting, during, hours, venue, option.start - 1)
-      or option.attendees != @attendees_at(meeting, hours, option.start - 1))
-    and (not @will_do(meeting, during, hours, venue, last + 1)
-      or option.attendees != @attendees_at(meeting, hours, last + 1))
+    and has_venue_room(venue, option.start, option.end - option.start)
+    and (every name in option.attendees {
+      @can_attend(name, hours, option.start, option.end - option.start)
+    })
+    and not @joins_next(meeting, during, hours, venue, option.start - grid)
+    and not @joins_next(meeting, during, hours, venue, last)
 }
 
 proof fn names_are_those_who_can(
@@ -112,6 +118,7 @@ proof fn profiles_agree_at(
   spec attendees = load.attendees_at(meeting, hours, start)
 
   require load.is_described_by(meeting, during, hours, venue, people, allowed)
+  require is_on_grid(start, meeting.spacing())
 
   claim load.will_do(meeting, during, hours, venue, start)
     == is_enough(people, meeting.required.size, meeting.needed, allowed, start)
@@ -120,6 +127,8 @@ proof fn profiles_agree_at(
       and attendees.size == count_at(people, start)
   }
 
+  prove point_before(start, meeting.spacing()) == start
+    and point_after(start, meeting.spacing()) == start
   if during.start <= start <= during.end - meeting.duration() {
     names_are_those_who_can(load, hours, meeting.duration(), people, meeting.invitees(), start)
     prove every number, name in meeting.required.keys() { meeting.invitees()[number] == name }
@@ -145,6 +154,7 @@ proof fn same_people_are_same_attendees(
 
   require load.is_described_by(meeting, during, hours, venue, people, allowed)
   require during.start <= a <= during.end - length, during.start <= b <= during.end - length
+  require is_on_grid(a, meeting.spacing()), is_on_grid(b, meeting.spacing())
 
   claim are_same_at(people, a, b)
     == (load.attendees_at(meeting, hours, a) == load.attendees_at(meeting, hours, b))
@@ -155,6 +165,93 @@ proof fn same_people_are_same_attendees(
       name => load.can_attend(name, hours, a, length),
       name => load.can_attend(name, hours, b, length),
     )
+  }
+}
+
+// If two starts belong in the same option, the profiles don't change between them.
+proof fn joined_starts_are_steady(
+  load: Load,
+  meeting: Meeting,
+  during: Span,
+  hours: Load?,
+  venue: Venue?,
+  people: [Profile],
+  allowed: Profile,
+  start: Int,
+) {
+  spec length = meeting.duration()
+  spec grid = meeting.spacing()
+
+  require load.is_described_by(meeting, during, hours, venue, people, allowed)
+  require load.joins_next(meeting, during, hours, venue, start)
+
+  claim is_steady(people, meeting.required.size, meeting.needed, allowed, start, start + grid)
+
+  profiles_agree_at(load, meeting, during, hours, venue, people, allowed, start)
+  prove has_venue_room(venue, start, grid + length)
+  prove every name in meeting.invitees() {
+    load.can_attend(name, hours, start, length)
+        == load.can_attend(name, hours, start + grid, length)
+      and load.can_attend(name, hours, start, length)
+        == load.can_attend(name, hours, start, grid + length)
+  }
+
+  prove every moment in start..=start + grid {
+    allowed.at(moment) == 1 and are_same_at(people, moment, start)
+  } by {
+    prove point_before(moment, grid) == if moment == start + grid { moment } else { start }
+    prove point_after(moment, grid) == if moment == start { moment } else { start + grid }
+  }
+}
+
+// Every moment of a run's option is covered by the meetings on either side of one of its starts.
+proof fn steady_run_is_clear(
+  load: Load,
+  meeting: Meeting,
+  during: Span,
+  hours: Load?,
+  venue: Venue?,
+  people: [Profile],
+  allowed: Profile,
+  first: Int,
+  last: Int,
+) {
+  spec end = last + meeting.duration()
+
+  require load.is_described_by(meeting, during, hours, venue, people, allowed)
+  require is_steady(people, meeting.required.size, meeting.needed, allowed, first, last)
+  require first <= last, is_on_grid(first, meeting.spacing())
+
+  claim has_venue_room(venue, first, end - first)
+  claim every name in load.attendees_at(meeting, hours, first) {
+    load.can_attend(name, hours, first, end - first)
+  }
+
+  prove is_enough(people, meeting.required.size, meeting.needed, allowed, first)
+  if venue is some(room) {
+    prove every moment in first..end {
+      load_at(room.bookings.items, moment) + room.weight <= room.capacity.at(moment)
+    } by {
+      prove is_enough(people, meeting.required.size, meeting.needed, allowed, min(moment, last))
+    }
+  }
+
+  prove every number, name in meeting.invitees() {
+    if load.can_attend(name, hours, first, meeting.duration()) {
+      every moment in first..end {
+        not is_busy(load.items, name, moment)
+          and if hours is some(shifts) { is_busy(shifts.items, name, moment) }
+      }
+    }
+  } by {
+    prove people[number].at(first) == 1
+    prove every moment in first..end {
+      not is_busy(load.items, name, moment)
+        and if hours is some(shifts) { is_busy(shifts.items, name, moment) }
+    } by {
+      prove is_enough(people, meeting.required.size, meeting.needed, allowed, min(moment, last))
+      prove people[number].at(min(moment, last)) == 1
+    }
   }
 }
 
@@ -177,16 +274,25 @@ proof fn whole_run_makes_whole_option(
   claim option.attendees.size == run.count
 
   profiles_agree_at(load, meeting, during, hours, venue, people, allowed, run.start)
-  prove every start in run.start - 1..=run.end {
-    (run.start <= start < run.end)
-      == (load.will_do(meeting, during, hours, venue, start)
-        and option.attendees == load.attendees_at(meeting, hours, start))
+  prove every start in run.start..run.end {
+    if is_on_grid(start, meeting.spacing()) {
+      load.will_do(meeting, during, hours, venue, start)
+        and option.attendees == load.attendees_at(meeting, hours, start)
+    }
   } by {
     profiles_agree_at(load, meeting, during, hours, venue, people, allowed, start)
-    if load.will_do(meeting, during, hours, venue, start) {
-      same_people_are_same_attendees(
-        load, meeting, during, hours, venue, people, allowed, start, run.start,
-      )
-    }
+    same_people_are_same_attendees(
+      load, meeting, during, hours, venue, people, allowed, start, run.start,
+    )
+  }
+
+  steady_run_is_clear(load, meeting, during, hours, venue, people, allowed, run.start, run.end - 1)
+  spec before = run.start - meeting.spacing()
+  if load.joins_next(meeting, during, hours, venue, before) {
+    joined_starts_are_steady(load, meeting, during, hours, venue, people, allowed, before)
+  }
+
+  if load.joins_next(meeting, during, hours, venue, run.end - 1) {
+    joined_starts_are_steady(load, meeting, during, hours, venue, people, allowed, run.end - 1)
   }
 }
