@@ -166,6 +166,26 @@ pub proof fn attendees_are_enough(
   }
 }
 
+// With no grid, or one of 0 or 1, every start in an option will do, with just those attendees, and
+// the moments on either side of those starts wouldn't.
+pub proof fn no_grid_skips_no_start(
+  calendar: Load,
+  meeting: Meeting,
+  window: Span,
+  hours: Load?,
+  venue: Venue?,
+  limit: Amount?,
+) {
+  require meeting.grid <= 1
+  claim every option in calendar.meeting_options(meeting, window, hours, venue, limit) {
+    every start in option.start - 1..=option.end - meeting.duration() + 1 {
+      (option.start <= start <= option.end - meeting.duration())
+        == (calendar.will_do(meeting, window, hours, venue, start)
+          and option.attendees == calendar.attendees_at(meeting, hours, start))
+    }
+  }
+}
+
 // Whichever part of an option is booked at the venue, the venue has no overload during the booking.
 pub fn meet_and_check(
   calendar: Load,
