@@ -131,7 +131,6 @@ proof fn profiles_agree_at(
     and point_after(start, meeting.spacing()) == start
   if during.start <= start <= during.end - meeting.duration() {
     names_are_those_who_can(load, hours, meeting.duration(), people, meeting.invitees(), start)
-    prove every number, name in meeting.required.keys() { meeting.invitees()[number] == name }
     prove (every name in meeting.required {
       load.can_attend(name, hours, start, meeting.duration())
     })
@@ -250,7 +249,6 @@ proof fn steady_run_is_clear(
         and if hours is some(shifts) { is_busy(shifts.items, name, moment) }
     } by {
       prove is_enough(people, meeting.required.size, meeting.needed, allowed, min(moment, last))
-      prove people[number].at(min(moment, last)) == 1
     }
   }
 }
