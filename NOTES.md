@@ -47,5 +47,4 @@
 - A venue takes a meeting as it would a booking with no owner, even if an attendee owns one of its bookings. The meeting's weight doesn't depend on how many attend.
 - A venue's bookings don't make their owners busy. Only the calendar does.
 - An option ends where the people who can attend change, even if their number doesn't.
-- A meeting's grid is counted from moment 0 in both directions, and a grid of 0 is the same as 1. A meeting needn't end on it.
-- An option on a grid also ends where, between one meeting's end and the next start, an attendee is busy or off duty, or the venue has no room. Nothing else that happens off the grid ends one.
+- What happens between two starts on a grid to someone who isn't listed never ends an option.

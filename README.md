@@ -63,13 +63,34 @@ fn main() {
 
 That's demo/meeting.stet. Only the `Meeting` and the window have to be given.
 
-- A `Meeting` has `required` and `optional` people, a `length`, and the number `needed`, which includes the required ones and is 1 by default.
+- A `Meeting` has `required` and `optional` people, a `length`, and the number `needed`, which includes the required ones and is 1 by default. It may have a `grid` too, as below.
 - Someone can attend if they're free for the whole meeting. With `hours`, a load of shifts, they have to be working for all of it too.
 - A `Venue` has a load of `bookings`, a `capacity`, and the `weight` that the meeting takes, which is 1 by default. It has to have room for the whole meeting.
 - Each `MeetingOption` stands for a run of starts at which the same people can attend. The meeting fits anywhere from its `start` to its `end`, so options may overlap. Its `attendees` are the required and then the optional, each in the order given.
 - Options with the most attendees come first, and then the earliest. If nothing will do, the list is empty.
 
 A year of 200,000 items for 200 people, starting at any minute, has about 250,000 options. Listing them all takes about a second and 700 MB, so give a `limit` if you only want the best. To keep it that cheap, the attendees' names are borrowed from the `Meeting`. If they have to outlive it, copy them with `option.attendees.map(name => Text(name))`.
+
+### Starting on the hour or the half hour
+Give the `Meeting` a `grid`, in the same unit as your moments, and it will only start at multiples of that. In minutes:
+
+```stet
+calendar = Load.of([
+  Item { start: 0, end: 67, owner: "Ann" },
+  Item { start: 200, end: 240, owner: "Ann" },
+])
+review = Meeting { required: Set.of(["Ann"]), length: 45, grid: 30 }
+
+for option in calendar.meeting_options(review, Span { start: 0, end: 300 }) {
+  // Prints "90 to 195" and "240 to 285". With no grid, they'd be 67 to 200 and 240 to 300.
+  Console.print("{option.start} to {option.end}")
+}
+```
+
+- The grid is 1 by default, and 0 is the same as 1. Multiples are counted from moment 0 in both directions, and not from the window's start.
+- An option's first start is its `start`, and its last is its `end` less the meeting's length. Both are on the grid, so the first option above offers 90, 120 and 150. A meeting needn't end on the grid.
+- Its attendees are those who can attend at its starts on the grid, and a `limit` counts only the options on the grid.
+- The meeting still fits anywhere in an option. So if the grid is longer than the meeting, an option also ends where an attendee or the venue isn't available between one meeting and the next. If Ann is busy from 15 to 30, a length of 15 on a grid of 30 gives 0 to 15 and then another option from 30.
 
 ## The calls
 A moment is any Int, in a unit that you choose. A span includes its start but not its end. An `Item` has a `start`, an `end`, a `weight` (1 by default) and an optional `owner`. Where one owner's items overlap, only the heaviest counts.
@@ -110,8 +131,8 @@ For all inputs, of every call that returns:
 - No overload is missed or made up, and its excess is exactly how far above capacity it gets at its worst.
 - An opening is long enough, and booking any part of it leaves the load within capacity for the whole booking. Every slot that would do is inside an opening.
 - A free stretch is long enough, and has enough participants free at every moment. Every slot that would do is inside one. `free_throughout` returns exactly those who are free at every moment of the span, in the order given.
-- Wherever a meeting is put in an option, it's inside the window, and the attendees are exactly the invited people who are free for all of it, and working if hours were given. They're in the order of their invitations and once each, include every required person and are enough. Booking any part of an option leaves the venue within capacity for the whole booking.
-- Options come with the most attendees first and then the earliest. Each is as long as it can be, and no two share a start. Every start that will do is in one, unless the limit was reached by options that are all better, and a limit is kept to.
+- An option's first and last starts are on the grid. Wherever a meeting is put in it, it's inside the window, and the attendees are free for all of it, and working if hours were given. At each start on the grid, they're exactly the invited people of whom that's true. They're in the order of their invitations and once each, include every required person and are enough. Booking any part of an option leaves the venue within capacity for the whole booking.
+- Options come with the most attendees first and then the earliest. Each is as long as it can be without running across a time when an attendee or the venue isn't available, and no two share a start. Every start on the grid that will do is in one, unless the limit was reached by options that are all better, and a limit is kept to. With no grid, or one of 0 or 1, every moment is on the grid.
 - `meeting_options` makes one pass that lists attendees, for no more options than it returns. That a limit saves the time is only tested.
 - A booking in an empty name counts in full, and a participant of that name is always free.
 - A changing capacity is always at the level of its latest change, or at its initial level before the first. A fixed one never changes, and one that follows a load is always at that load's level.
@@ -126,10 +147,10 @@ A `Span` that ends before it starts, or a negative `Amount`, panics as the calle
 - No query scans the load outside its window. test/narrow.stet fails if narrow queries are much slower on a large load than on a small one.
 - A `limit` on peaks saves the work of gathering the others' contributors. test/limit.stet fails if the first of a car park's 100,000 peaks takes much longer than listing its steps.
 - A `limit` on a meeting's options saves the work of listing the others' attendees. test/limit.stet fails if the first of about 200,000 takes much longer for 2,000 people than for 2.
-- The speed of finding a meeting. test/year.stet fails if a year's options, or those of a crowd of 100,000, take far longer than building their load.
+- The speed of finding a meeting. test/year.stet fails if a year's options, or those of a crowd of 100,000, take far longer than building their load. That includes a window with over 10^15 points of a grid.
 - The speed of `Load.of` and of queries about a whole load. test/large.stet runs them on a million items, in shapes that would make a careless version quadratic.
 - The wording of the six error messages (tests/messages.tests).
 
-The answers are also compared with a slow model that looks at one moment at a time (tests/model.tests). That's done with and without a window, against changing capacities and shifts, and on moments and weights from the whole range of an Int (tests/wide.tests). Loads are also drawn with any text for their owners (tests/owners.tests).
+The answers are also compared with a slow model that looks at one moment at a time (tests/model.tests). That's done with and without a window, against changing capacities and shifts, and on moments and weights from the whole range of an Int (tests/wide.tests). Meetings are compared on grids too, on both sides of 0 (tests/grid.tests). Loads are also drawn with any text for their owners (tests/owners.tests).
 
 NOTES.md lists the choices that were made where SPEC.md is silent.
