@@ -28,14 +28,10 @@ pub spec fn point_after(moment: Int, grid: Grid) -> Int {
   moment.ceil_div(grid) * grid
 }
 
+// The prover uses this wherever it has two points of a grid, so it needn't multiply or divide.
 pub proof fn points_are_a_grid_apart(a: Int, b: Int, grid: Grid) {
   about is_on_grid(a, grid), is_on_grid(b, grid)
   claim if is_on_grid(a, grid) and is_on_grid(b, grid) and a < b { a + grid <= b }
-}
-
-pub proof fn neighbors_are_on_grid(point: Int, grid: Grid) {
-  require is_on_grid(point, grid)
-  claim is_on_grid(point - grid, grid) and is_on_grid(point + grid, grid)
 }
 
 // Returns the shortest span that has all of a span's points on a grid, or none if there are none.
