@@ -120,25 +120,42 @@ If you don't know an item's owner, you must give it no owner, and then it counts
 A load never changes, so after a booking, build a new one. That takes n log n time, or about half a second for a million items. A query searches for its window, and only looks at the steps and items in it, so it's fine to ask about each day or each overload in turn.
 
 ## What's proved
-For all inputs, of every call that returns:
+These hold for all inputs, whenever a call returns.
+
+**Loads and capacities**
 - Each step's level is the total weight that's active at every moment of it, with an owner counted once. The steps cover their window with no gap or overlap, and adjacent ones differ.
 - The extent is the shortest span outside which the level is 0, or 0 to 0 if it's always 0.
-- Peaks, overloads, openings and free stretches come in order, with no repeats, and each is as long as it can be within its window.
+- The levels that are reported are exactly those that are reached, lowest first and once each. A level's time is the number of moments at that level.
+- A changing capacity is always at the level of its latest change, or at its initial level before the first. A fixed one never changes, and one that follows a load is always at that load's level.
+
+**Peaks, overloads, openings and free stretches**
+- They come in order, with no repeats, and each is as long as it can be within its window.
 - A peak really has the window's highest load throughout, so a span that ends as another begins makes no false peak. If that level is 0 there are no peaks. Otherwise you get them all, or with a limit, exactly the first that many.
 - The contributors to a peak or a span are exactly the items that have weight during it, in order and once each.
-- `peaks` only searches its index of items for the peaks that it returns, and makes no more searches than that. That a limit saves the time is only tested.
-- The levels that are reported are exactly those that are reached, lowest first and once each. A level's time is the number of moments at that level.
 - No overload is missed or made up, and its excess is exactly how far above capacity it gets at its worst.
 - An opening is long enough, and booking any part of it leaves the load within capacity for the whole booking. Every slot that would do is inside an opening.
-- A free stretch is long enough, and has enough participants free at every moment. Every slot that would do is inside one. `free_throughout` returns exactly those who are free at every moment of the span, in the order given.
-- An option's first and last starts are on the grid. Wherever a meeting is put in it, it's inside the window, and the attendees are free for all of it, and working if hours were given. At each start on the grid, they're exactly the invited people of whom that's true. They're in the order of their invitations and once each, include every required person and are enough. Booking any part of an option leaves the venue within capacity for the whole booking.
-- Options come with the most attendees first and then the earliest. Each is as long as it can be without running across a time when an attendee or the venue isn't available, and no two share a start. Every start on the grid that will do is in one, unless the limit was reached by options that are all better, and a limit is kept to. With no grid, or one of 0 or 1, every moment is on the grid.
-- `meeting_options` makes one pass that lists attendees, for no more options than it returns. That a limit saves the time is only tested.
+- A free stretch is long enough, and has enough participants free at every moment. Every slot that would do is inside one.
+- `free_throughout` returns exactly those who are free at every moment of the span, in the order given.
 - A booking in an empty name counts in full, and a participant of that name is always free.
-- A changing capacity is always at the level of its latest change, or at its initial level before the first. A fixed one never changes, and one that follows a load is always at that load's level.
-- Items are refused if and only if one ends before it starts, has a negative weight or has an empty owner, or a total doesn't fit in an Int. Capacity changes are refused if and only if one is negative or two disagree about a moment. The reason that's given is a true one, of the position or moment that it names, though if there are several, it may be any of them. No arithmetic overflows.
 
-The proofs rest on the definition of load in inner/items.stet, which proved.stet checks against simpler rules, and on the claims of Stet's standard library. They don't cover time or memory.
+**Meetings**
+- An option is inside the window, and its first and last starts are on the grid. With no grid, every moment is on it.
+- Its attendees are free for all of it, and working if hours were given. Booking any part of it leaves the venue within capacity for the whole booking.
+- The attendees include every required person, and are at least the number needed. They're listed once each, the required and then the optional, in the order given.
+- Nobody who's invited is left out if they could attend at one of the option's starts on the grid.
+- An option is as long as it can be with the same attendees, without crossing a time when one of them or the venue isn't available.
+- Options come with the most attendees first, and then the earliest. With a limit, you get exactly the first that many.
+- With no limit, every start on the grid at which the meeting could be held belongs to exactly one option.
+
+**Bad input**
+- Items are refused if and only if one ends before it starts, has a negative weight or has an empty owner, or a total doesn't fit in an Int.
+- Capacity changes are refused if and only if one is negative or two disagree about a moment. That doesn't cover the initial level, which panics if it's negative.
+- The reason for a refusal is true of the position or moment that it names. If there are several reasons, it may be any of them.
+- No arithmetic overflows.
+
+The proofs don't cover time or memory. A limit is meant to save the work of listing the other peaks' contributors and the other options' attendees. It's proved that the routines that make those lists are only asked for as many as are returned, but the saving itself is only tested.
+
+The proofs rest on the definition of load in inner/items.stet, which proved.stet checks against simpler rules, and on the claims of Stet's standard library.
 
 ## What's checked at run time
 A `Span` that ends before it starts, or a negative `Amount`, panics as the caller makes it (tests/misuse.tests).
