@@ -1,5 +1,23 @@
 # Reviews
 
+## 2027-01-07, second review, at 428302c
+No new bug. The review below compared answers with a model, so this one looked mostly at how callers build, hold and share a load.
+
+Its two findings are still open. A negative initial capacity still panics, and README.md's table still says that the call fails, though "What's proved" now names the exception. The owner's choice about grids is still in NOTES.md.
+
+### What was tried
+All but the last were tried from a program that added the package.
+- 4,200 drawn loads of 15 to 70,000 items, mostly at sizes beside a power of 2, against a new model. They were sorted, reversed or shuffled, with many ties, moments at the ends of an Int or 2^32 apart, and names with a NUL or a combining accent. Levels, peaks, contributors, time at each level, overloads, openings, free time and meetings all agreed. The meetings had a venue and a length of 1, with no grid or hours.
+- The first 2,100 of those in a release, and the first 210 in a development build, in JavaScript and in Wasm. All agreed. Limits and numbers needed from 2^31 to the largest Int gave the right counts natively, in JavaScript and in Wasm.
+- Booking part of the first opening and rebuilding the load, 257 times, under a capacity that drops to 0 and comes back. Nothing was overloaded.
+- 400,000 rounds of queries on shared loads from several cores, with refused loads in between. The answers were those of one core, and memory stayed at about 15 MB.
+- Replacing a load while it's in use. A capacity from it keeps its answers, and a `Venue` that borrows it no longer compiles. Nor do four ways of changing `load.items`.
+- Passing 500,000 items as hours or bookings through an optional, a field, a list, a Map or a helper, in case that copied them. Each took under 7 ms for 1,000 narrow queries.
+- A million items in seven orders that can upset a sort, and a million levels that are all multiples of 2^20, 2^32, 2^40 or 2^42. Each took under 0.3 s. On a million stays, some open-ended, asking about each day or each overload took about 30 ms in all.
+- Asking about one person over a whole load costs as much as everyone's items in it. For each of 200 people in turn, on 500,000 items, that came to 3 to 4 s. README.md promises no better, so it isn't a bug.
+- `stet prove deps` passes in the caller's project, where the saved proofs in proofs/found aren't copied.
+- `stet prove --list-claims -v` calls the claims on the work that a limit saves "weak", saying that an empty answer would meet the function's claims. In a scratch copy, making `peaks` or `meeting_options` return nothing was refuted by its other claims, so that's no gap.
+
 ## 2027-01-07, at 744e024
 One small bug, and one choice for the owner. No answer differed from what README.md and NOTES.md say.
 
