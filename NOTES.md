@@ -1,7 +1,7 @@
 # Notes
 
 ## Open questions about the spec
-- **May an option on a grid run across a clash that falls between two of its meetings?** That can only happen if the grid is longer than the meeting. Say that Ann is busy from 15 to 30, the length is 15, the grid is 30, and the window is 0 to 45. Starts 0 and 30 both do, so a run that's "as long as it can be" would be one option, 0 to 45 with Ann. But she isn't free for a meeting put at 15, which breaks rule 10. We keep rule 10, and give 0 to 15 and 30 to 45. No start is lost, but there are more options, and each counts toward a limit. The alternative is for rule 10 to cover only meetings that start on the grid.
+None.
 
 ## Rules that must always hold
 1. A step's level is the total weight that's active at every moment of it, and an owner's overlapping spans count once.
@@ -19,6 +19,7 @@
 13. Asking for the first few options never costs the attendee lists of the rest.
 14. Every option's first and last starts are on the grid.
 15. If I give no grid, every moment is on it, and finding a meeting is no slower for there being grids.
+16. An option on a grid never runs across a time when one of its attendees or the venue isn't available, even between two of its meetings. Each of the options that result counts toward a limit.
 
 ## Other rules
 - An owner's overlapping spans weigh as much as the heaviest.

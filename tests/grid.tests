@@ -79,6 +79,15 @@ test "an option never runs across a clash between two starts on the grid" {
   expect empty.meeting_options(meeting, window, venue: venue) == apart
 }
 
+test "each option that a clash between two starts makes counts toward a limit" {
+  (calendar, window) = (Load.of([item("Ann", 30, 60), item("Bo", 120, 150)]), between(0, 180))
+  meeting = Meeting { optional: Set.of(["Ann", "Bo"]), length: 30, grid: 60 }
+  both: List<MeetingOption> = [option(0, 30, ["Ann", "Bo"]), option(60, 90, ["Ann", "Bo"])]
+
+  expect calendar.meeting_options(meeting, window) == both + [option(120, 150, ["Ann"])]
+  expect calendar.meeting_options(meeting, window, limit: 2) == both
+}
+
 test "what happens between two starts to someone who isn't listed makes no difference" {
   calendar = Load.of([item("Bo", 0, 15), item("Bo", 30, 45), item("Cy", 15, 30)])
   meeting = Meeting { ..with_ann(15, grid: 30), optional: Set.of(["Bo"]) }
