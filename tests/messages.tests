@@ -7,8 +7,8 @@ fn load_refusal(items: [Item]) -> Text {
   "accepted"
 }
 
-fn capacity_refusal(changes: [CapacityChange]) -> Text {
-  _ = Capacity.changing(1, changes) catch e { return "{e}" }
+fn capacity_refusal(changes: [CapacityChange], initial: Int = 1) -> Text {
+  _ = Capacity.changing(initial, changes) catch e { return "{e}" }
   "accepted"
 }
 
@@ -35,4 +35,13 @@ test "a refused capacity says what's wrong, and from which moment" {
     == "the capacity from 9 is negative"
   expect capacity_refusal([good, CapacityChange { ..good, level: 3 }])
     == "there are two different capacities from 4"
+}
+
+test "a negative initial capacity is refused, even if it would never be in force" {
+  (lowest, reason) = (Int.min_value(), "the initial capacity is negative")
+  expect capacity_refusal([CapacityChange { from: 9, level: 2 }], initial: -1) == reason
+  expect capacity_refusal([], initial: lowest) == reason
+  expect capacity_refusal([CapacityChange { from: lowest, level: 2 }], initial: -1) == reason
+  expect capacity_refusal([CapacityChange { from: 9, level: -1 }], initial: 2)
+    == "the capacity from 9 is negative"
 }

@@ -19,6 +19,11 @@ test "a drop in capacity makes an overload, which runs on while its size changes
   expect load.overloads(capacity, between(6, 20)) == [overload(6, 8, 1)]
 }
 
+test "a capacity can be 0 until its first change" {
+  capacity = Capacity.changing(0, [CapacityChange { from: 9, level: 2 }])
+  expect Load.of([Item { start: 5, end: 12 }]).overloads(capacity) == [overload(5, 9, 1)]
+}
+
 test "an overload can be as large and as long as an Int allows" {
   (low, high) = (Int.min_value(), Int.max_value())
   load = Load.of([Item { start: low, end: high, weight: high }])
