@@ -2,7 +2,8 @@
 // that the package's claims rest on. The rest rule out harm, in terms of the calls that users
 // make.
 
-import ./atonce { Amount, Booking, Capacity, Item, Load, Meeting, Span, Venue, is_busy }
+import ./atonce { Amount, Booking, Capacity, CapacityChange, Item, Load, Meeting, Span, Venue }
+import ./atonce { is_busy }
 import ./inner/items { held_by, load_at }
 
 // Items with no owner simply add up.
@@ -96,6 +97,29 @@ pub proof fn an_empty_name_owns_nothing(
   claim load.has_room(booking, capacity, moment)
     == (load_at(load.items, moment) + booking.weight <= capacity.at(moment))
   claim not is_busy(load.items, "", moment)
+}
+
+// Bad records never end a caller's program. These two start from plain Ints, as a caller does,
+// since a call's own claims say nothing of a value that its parameters' types turn away.
+pub fn is_capacity_refused(initial: Int, records: [(Int, Int)]) -> Bool {
+  claim never panics
+  claim result
+    == (initial < 0 or any a in records {
+      a.1 < 0 or any b in records { a.0 == b.0 and a.1 != b.1 }
+    })
+
+  changes = records.map(((from, level)) => CapacityChange { from, level })
+  _ = Capacity.changing(initial, changes) catch _ { return true }
+  false
+}
+
+pub fn is_load_refused(records: [(Int, Int, Int, Text?)]) -> Bool {
+  // The only recursion is outline's, which halves its list each time.
+  claim never panics except ["deep recursion"]
+
+  items = records.map(((start, end, weight, owner)) => Item { start, end, weight, owner })
+  _ = Load.of(items) catch _ { return true }
+  false
 }
 
 // Whichever part of an opening is booked, the new load has no overload during the booking. A load

@@ -1,6 +1,7 @@
 // Each message comes from a real refusal, so these also check the position or moment that it names.
 
 import atonce { Capacity, CapacityChange, Item, Load }
+import ./model
 
 fn load_refusal(items: [Item]) -> Text {
   _ = Load.of(items) catch e { return "{e}" }
@@ -44,4 +45,28 @@ test "a negative initial capacity is refused, even if it would never be in force
   expect capacity_refusal([CapacityChange { from: lowest, level: 2 }], initial: -1) == reason
   expect capacity_refusal([CapacityChange { from: 9, level: -1 }], initial: 2)
     == "the capacity from 9 is negative"
+}
+
+// Most drawn numbers are near 0, so that moments often tie, and many capacities are accepted.
+type Near = Int where -1 <= it <= 6
+type Number = near(Near) | far(Int)
+
+fn Number.value(self) -> Int {
+  match self {
+    :near(number) => number
+    :far(number) => number
+  }
+}
+
+test "with any numbers, a capacity is refused for a true reason, or has no fault" (
+  initial: Number,
+  records: List<(Number, Number)>,
+) {
+  all = records.map(((from, level)) => CapacityChange { from: from.value(), level: level.value() })
+
+  // A long list nearly always has a fault in it, so a short one is tried too.
+  changes = all.first_items(each(2, all.size))
+  (answer, faults) =
+    (capacity_refusal(changes, initial.value()), model.capacity_faults(initial.value(), changes))
+  expect if faults.is_empty() { answer == "accepted" } else { faults.has(answer) }
 }

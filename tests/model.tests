@@ -61,6 +61,20 @@ pub fn faults(items: [Item]) -> List<Text> {
   found
 }
 
+// Every true reason to refuse a changing capacity, in the words that a caller sees.
+pub fn capacity_faults(initial: Int, changes: [CapacityChange]) -> List<Text> {
+  var found = List<Text>()
+  if initial < 0 { found.push("the initial capacity is negative") }
+  for change in changes {
+    if change.level < 0 { found.push("the capacity from {change.from} is negative") }
+    if changes.any(other => other.from == change.from and other.level != change.level) {
+      found.push("there are two different capacities from {change.from}")
+    }
+  }
+
+  found
+}
+
 pub fn steps(items: [Item], window: Span) -> List<Step> {
   moments(window)
     .chunks_by(moment => level(items, moment))
