@@ -20,10 +20,12 @@ None.
 14. Every option's first and last starts are on the grid.
 15. If I give no grid, every moment is on it, and finding a meeting is no slower for there being grids.
 16. An option on a grid never runs across a time when one of its attendees or the venue isn't available, even between two of its meetings. Each of the options that result counts toward a limit.
+17. A changing capacity is refused if and only if one of its levels is negative, the initial one included, or two changes disagree about a moment. I can always handle the refusal, and its reason is true.
 
 ## Other rules
 - An owner's overlapping spans weigh as much as the heaviest.
 - A negative weight is refused.
+- A negative level of a changing capacity is refused even if it would never be in force.
 - An item with no length counts for nothing, but it's still refused for a negative weight or an empty owner.
 - An item with a weight of 0 adds no load and contributes to no peak, but it does make its owner busy.
 - Owners' names are compared exactly, and only the empty text is blank. A single space is a name.

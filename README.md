@@ -106,8 +106,8 @@ If you don't know an item's owner, you must give it no owner, and then it counts
 | `load.peaks(during, limit)` | Each stretch at the highest level, with its contributors as positions in `load.items`. If a large load often ties for its peak, as a full car park does, those lists can take gigabytes, so give a `limit` to get just the first few. |
 | `load.contributors(span)` | The positions of the items that have weight during any span, such as an overload's. |
 | `load.time_at_each_level(during)` | Each level that's reached, lowest first, with its total time. |
-| `Capacity.fixed(level)` | A capacity that never changes. |
-| `Capacity.changing(initial, changes)` | One that changes at given moments. It fails if a level is negative, or two changes disagree about a moment. |
+| `Capacity.fixed(level)` | A capacity that never changes. It panics if the level is negative. |
+| `Capacity.changing(initial, changes)` | One that changes at given moments. It fails if a level is negative, including the initial one, or if two changes disagree about a moment. |
 | `Capacity.from_load(shifts)` | One that follows another load, such as who is on duty. |
 | `load.overloads(capacity, during)` | Each stretch above capacity, with its worst excess. |
 | `load.openings(capacity, booking, during)` | Each stretch that can take a `Booking`, which has a `length`, a `weight` and an optional `owner`. It fits anywhere inside one. |
@@ -149,8 +149,9 @@ These hold for all inputs, whenever a call returns.
 
 **Bad input**
 - Items are refused if and only if one ends before it starts, has a negative weight or has an empty owner, or a total doesn't fit in an Int.
-- Capacity changes are refused if and only if one is negative or two disagree about a moment. That doesn't cover the initial level, which panics if it's negative.
-- The reason for a refusal is true of the position or moment that it names. If there are several reasons, it may be any of them.
+- A changing capacity is refused if and only if one of its levels is negative, the initial one included, or two changes disagree about a moment.
+- The reason for a refusal is true, as is any position or moment that it names. If there are several reasons, it may be any of them.
+- No input makes `Load.of` or `Capacity.changing` panic, so you can always handle a refusal. That assumes that memory and the stack don't run out.
 - No arithmetic overflows.
 
 The proofs don't cover time or memory. A limit is meant to save the work of listing the other peaks' contributors and the other options' attendees. It's proved that the routines that make those lists are only asked for as many as are returned, but the saving itself is only tested.
@@ -158,7 +159,7 @@ The proofs don't cover time or memory. A limit is meant to save the work of list
 The proofs rest on the definition of load in inner/items.stet, which proved.stet checks against simpler rules, and on the claims of Stet's standard library.
 
 ## What's checked at run time
-A `Span` that ends before it starts, or a negative `Amount`, panics as the caller makes it (tests/misuse.tests).
+A `Span` that ends before it starts, or a negative `Amount`, such as a fixed capacity or a number in a question, panics as the caller makes it (tests/misuse.tests).
 
 ## What's only tested
 - No query scans the load outside its window. test/narrow.stet fails if narrow queries are much slower on a large load than on a small one.
@@ -166,7 +167,7 @@ A `Span` that ends before it starts, or a negative `Amount`, panics as the calle
 - A `limit` on a meeting's options saves the work of listing the others' attendees. test/limit.stet fails if the first of about 200,000 takes much longer for 2,000 people than for 2.
 - The speed of finding a meeting. test/year.stet fails if a year's options, or those of a crowd of 100,000, take far longer than building their load. That includes a window with over 10^15 points of a grid.
 - The speed of `Load.of` and of queries about a whole load. test/large.stet runs them on a million items, in shapes that would make a careless version quadratic.
-- The wording of the six error messages (tests/messages.tests).
+- The wording of the seven error messages (tests/messages.tests).
 
 The answers are also compared with a slow model that looks at one moment at a time (tests/model.tests). That's done with and without a window, against changing capacities and shifts, and on moments and weights from the whole range of an Int (tests/wide.tests). Meetings are compared on grids too, on both sides of 0 (tests/grid.tests). Loads are also drawn with any text for their owners (tests/owners.tests).
 

@@ -9,14 +9,15 @@ pub spec fn Capacity.at(self, moment: Int) -> Int { @profile.at(moment) }
 // The capacity is this level from a moment until the next change.
 pub data CapacityChange { from: Int, level: Int }
 
-// Why a list of changes was refused. Each case gives the moment of the change.
-pub type CapacityError = negative_at(Int) | conflict_at(Int)
+// Why a changing capacity was refused. The first two give the moment of the change.
+pub type CapacityError = negative_at(Int) | conflict_at(Int) | negative_initial
 
 CapacityError is Shown {
   fn text(self) -> Text {
     match self {
       :negative_at(moment) => "the capacity from {moment} is negative"
       :conflict_at(moment) => "there are two different capacities from {moment}"
+      :negative_initial => "the initial capacity is negative"
     }
   }
 }
@@ -30,20 +31,20 @@ pub fn Capacity.fixed(level: Amount) -> Capacity {
 
 // Makes a capacity that's at its initial level until the first change. The changes may be in any
 // order, so two that disagree about a moment are refused: picking one could allow an overload.
-pub fn Capacity.changing(initial: Amount, changes: [CapacityChange]) -> Capacity
-    fails CapacityError {
+pub fn Capacity.changing(initial: Int, changes: [CapacityChange]) -> Capacity fails CapacityError {
   claim if succeeds {
     every moment in earliest..latest { is_in_force(initial, changes, moment, result.at(moment)) }
   }
 
   // A negative level is always refused, and so are two changes that disagree about a moment.
   claim if succeeds {
-    every a in changes {
+    initial >= 0 and every a in changes {
       a.level >= 0 and every b in changes { a.from != b.from or a.level == b.level }
     }
   }
 
-  // Changes are only refused for the reason that's given.
+  // A capacity is only refused for the reason that's given.
+  claim if fails :negative_initial { initial < 0 }
   claim if fails :negative_at(moment) {
     any change in changes { change.from == moment and change.level < 0 }
   }
@@ -54,6 +55,7 @@ pub fn Capacity.changing(initial: Amount, changes: [CapacityChange]) -> Capacity
     }
   }
 
+  if initial < 0 { fail :negative_initial }
   var in_order = copy changes
   in_order.sort_by_int(change => change.from)
   var builder = Builder.new(), level: Amount = initial
