@@ -1,4 +1,4 @@
-import atonce { Item, Load, Peak }
+import atonce { Item, Load, Meeting, MeetingOption, Peak }
 import ./model { Drawn, Small, Tick, between }
 
 fn peak(start: Int, end: Int, level: Int, take contributors: List<Size>) -> Peak {
@@ -33,6 +33,22 @@ test "an item that only touches a peak, or has no weight, doesn't contribute to 
   ])
 
   expect load.peaks() == [peak(3, 5, 4, [1])]
+}
+
+test "an item with no weight keeps its position, and still makes its owner busy" {
+  load = Load.of([
+    Item { start: 0, end: 10, weight: 0, owner: "Ann" },
+    Item { start: 2, end: 4, owner: "Bo" },
+    Item { start: 6, end: 8, owner: "Ann" },
+  ])
+
+  expect load.peaks() == [peak(2, 4, 1, [1]), peak(6, 8, 1, [2])]
+  expect load.contributors(between(4, 6)) == []
+  expect load.free_throughout(Set.of(["Ann", "Bo"]), between(4, 6)).keys() == ["Bo"]
+
+  meeting = Meeting { required: Set.of(["Ann"]), length: 2 }
+  expect load.meeting_options(meeting, between(0, 14))
+    == [MeetingOption { start: 10, end: 14, attendees: ["Ann"] }]
 }
 
 test "a window in which nothing happens has no peaks" {

@@ -1,0 +1,67 @@
+// Asks the same questions of a load with and without many items that weigh nothing, which should
+// take about as long. It compares the two, and sets no time of its own, so that a slow machine
+// passes too.
+
+import atonce { Item, Load, Span }
+
+const permits = 20_000
+const visits = 100_000
+
+// Looking at every permit for each visit takes hundreds of times as long.
+const most_slowdown = 10
+
+fn visit(i: Int) -> Span { Span { start: 2 * i, end: 2 * i + 1 } }
+
+// Returns a load of the other items, and then the visits.
+fn load_with(others: [Item]) -> Load {
+  Load.of(others + List.filled_by(visits, i => Item { start: visit(i).start, end: visit(i).end }))
+}
+
+fn is_only_visit(load: Load, contributors: [Size], i: Int) -> Bool {
+  contributors == [load.items.size - visits + i]
+}
+
+fn are_peaks_right(load: Load) -> Bool {
+  peaks = load.peaks()
+  for i, peak in peaks {
+    if Span { start: peak.start, end: peak.end } != visit(i) or peak.level != 1 { return false }
+    if not is_only_visit(load, peak.contributors, i) { return false }
+  }
+
+  peaks.size == visits
+}
+
+fn are_contributors_right(load: Load) -> Bool {
+  for i in 0..visits {
+    if not is_only_visit(load, load.contributors(visit(i)), i) { return false }
+  }
+
+  true
+}
+
+// Keeps the best of a few rounds, since another process may interrupt any one of them.
+fn time_of(load: Load, name: Str, is_right: fn(Load) -> Bool) -> Duration {
+  var best = 24h
+  for _ in 0..5 {
+    started = Clock.monotonic()
+    if not is_right(load) { panic("{name}: the answer is wrong") }
+    best = min(best, Clock.monotonic() - started)
+  }
+
+  best
+}
+
+fn check(plain: Load, padded: Load, name: Str, is_right: fn(Load) -> Bool) {
+  (quick, slow) = (time_of(plain, name, is_right), time_of(padded, name, is_right))
+  Console.print("{name}: {quick} without them, and {slow} with them")
+
+  // The extra millisecond is for calls that are too quick for the clock to measure.
+  if slow > quick * most_slowdown + 1ms { panic("{name}: items that weigh nothing cost time") }
+}
+
+fn main() {
+  season = List.filled_by(permits, i => Item { start: 0, end: 2 * visits, weight: 0, owner: "{i}" })
+  (plain, padded) = (load_with([]), load_with(season))
+  check(plain, padded, "peaks", are_peaks_right)
+  check(plain, padded, "contributors", are_contributors_right)
+}
