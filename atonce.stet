@@ -190,6 +190,9 @@ pub fn Load.peaks(self, during: Span? = none, limit: Amount? = none) -> List<Pea
     any peak in result { searched == Span { start: peak.start, end: peak.end } }
   }
 
+  // Items that weigh nothing cost no time, since they aren't among those that are searched.
+  claim every Index.overlapping(index, _, _) returned _ { index.is_all_weighted(@items) }
+
   level = @highest_level(during)
   if level == 0 { return [] }
   var tops = @steps(during).filter(step => step.level == level)
@@ -216,6 +219,9 @@ pub fn Load.contributors(self, during: Span) -> List<Size> {
   }
 
   claim is_rising(result)
+
+  // Items that weigh nothing cost no time, since they aren't among those that are searched.
+  claim every Index.overlapping(index, _, _) returned _ { index.is_all_weighted(@items) }
 
   @index.overlapping(@items, during).filter(at => contributes(@items[at], during.start, during.end))
 }

@@ -34,6 +34,9 @@ pub fn Load.openings(self, capacity: Capacity, booking: Booking, during: Span) -
   // longer slot would have to be inside another.
   claim are_apart(result)
 
+  // Items that weigh nothing cost no time, since they aren't among those that are searched.
+  claim every Index.overlapping(index, _, _) returned _ { index.is_all_weighted(@items) }
+
   // The booking takes over what its owner already holds, up to its own weight. The rest of the load
   // has to fit beside it.
   held = @held_during(booking.owner, during)

@@ -42,6 +42,13 @@ pub spec fn Index.is_of(self, items: [Item]) -> Bool {
     }
 }
 
+// Whether every item that a search could look at has some weight.
+pub spec fn Index.is_all_weighted(self, items: [Item]) -> Bool {
+  every entry in @entries {
+    entry.position < items.size and items[entry.position].weight > 0
+  }
+}
+
 pub fn Index.of(items: [Item]) -> Index {
   claim result.is_of(items)
 

@@ -2,7 +2,7 @@
 // take about as long. It compares the two, and sets no time of its own, so that a slow machine
 // passes too.
 
-import atonce { Item, Load, Span }
+import atonce { Booking, Capacity, Item, Load, Span }
 
 const permits = 20_000
 const visits = 100_000
@@ -39,6 +39,25 @@ fn are_contributors_right(load: Load) -> Bool {
   true
 }
 
+// These spans overlap, so an item that's inside them needn't be long to be met many times.
+fn is_earlier_time_quiet(load: Load) -> Bool {
+  for i in 0..visits {
+    if not load.contributors(Span { start: -i, end: 0 }).is_empty() { return false }
+  }
+
+  true
+}
+
+// A booking with an owner is the one that looks at items, to see what that owner already holds.
+fn are_openings_right(load: Load) -> Bool {
+  (room, booking) = (Capacity.fixed(2), Booking { length: 1, owner: "0" })
+  for i in 0..visits {
+    if load.openings(room, booking, visit(i)) != [visit(i)] { return false }
+  }
+
+  true
+}
+
 // Keeps the best of a few rounds, since another process may interrupt any one of them.
 fn time_of(load: Load, name: Str, is_right: fn(Load) -> Bool) -> Duration {
   var best = 24h
@@ -51,7 +70,7 @@ fn time_of(load: Load, name: Str, is_right: fn(Load) -> Bool) -> Duration {
   best
 }
 
-fn check(plain: Load, padded: Load, name: Str, is_right: fn(Load) -> Bool) {
+fn compare(plain: Load, padded: Load, name: Str, is_right: fn(Load) -> Bool) {
   (quick, slow) = (time_of(plain, name, is_right), time_of(padded, name, is_right))
   Console.print("{name}: {quick} without them, and {slow} with them")
 
@@ -59,9 +78,18 @@ fn check(plain: Load, padded: Load, name: Str, is_right: fn(Load) -> Bool) {
   if slow > quick * most_slowdown + 1ms { panic("{name}: items that weigh nothing cost time") }
 }
 
+fn check(shape: Str, permit_at: fn(Int) -> Item) {
+  plain = load_with([])
+  padded = load_with(List.filled_by(permits, i => Item { ..permit_at(i), weight: 0 }))
+  compare(plain, padded, "{shape}, peaks", are_peaks_right)
+  compare(plain, padded, "{shape}, contributors", are_contributors_right)
+  compare(plain, padded, "{shape}, contributors of earlier time", is_earlier_time_quiet)
+  compare(plain, padded, "{shape}, openings", are_openings_right)
+}
+
 fn main() {
-  season = List.filled_by(permits, i => Item { start: 0, end: 2 * visits, weight: 0, owner: "{i}" })
-  (plain, padded) = (load_with([]), load_with(season))
-  check(plain, padded, "peaks", are_peaks_right)
-  check(plain, padded, "contributors", are_contributors_right)
+  check("a whole season each", i => Item { start: 0, end: 2 * visits, owner: "{i}" })
+  check("nested, with one owner", i => Item { start: i, end: 2 * visits - i, owner: "0" })
+  check("staggered, with no owner", i => Item { start: 5 * i, end: 5 * i + visits })
+  check("short, and before the visits", i => Item { start: -i - 1, end: -i })
 }
