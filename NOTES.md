@@ -21,6 +21,7 @@ None.
 15. If I give no grid, every moment is on it, and finding a meeting is no slower for there being grids.
 16. An option on a grid never runs across a time when one of its attendees or the venue isn't available, even between two of its meetings. Each of the options that result counts toward a limit.
 17. A changing capacity is refused if and only if one of its levels is negative, the initial one included, or two changes disagree about a moment. I can always handle the refusal, and its reason is true.
+18. Items with a weight of 0 never cost time for each peak, or for each span whose contributors I ask for.
 
 ## Other rules
 - An owner's overlapping spans weigh as much as the heaviest.

@@ -117,7 +117,7 @@ If you don't know an item's owner, you must give it no owner, and then it counts
 
 `during` is a `Span`, and results are cut to fit it. The last four calls need one, and for the others it defaults to the load's extent. A `Span` can't end before it starts, and the numbers that you ask about, such as a booking's weight, are `Amount`s, which can't be negative. Making a bad one panics, so test outside input first.
 
-A load never changes, so after a booking, build a new one. That takes n log n time, or about half a second for a million items. A query searches for its window, and only looks at the steps and items in it, so it's fine to ask about each day or each overload in turn.
+A load never changes, so after a booking, build a new one. That takes n log n time, or about half a second for a million items. A query searches for its window, and only looks at the steps and items in it, so it's fine to ask about each day or each overload in turn. Items with a weight of 0 are kept apart, and only the questions about who is free look at them. So however many there are, they don't slow peaks, contributors or openings.
 
 ## What's proved
 These hold for all inputs, whenever a call returns.
@@ -154,7 +154,7 @@ These hold for all inputs, whenever a call returns.
 - No input makes `Load.of` or `Capacity.changing` panic, so you can always handle a refusal. That assumes that memory and the stack don't run out.
 - No arithmetic overflows.
 
-The proofs don't cover time or memory. A limit is meant to save the work of listing the other peaks' contributors and the other options' attendees. It's proved that the routines that make those lists are only asked for as many as are returned, but the saving itself is only tested.
+The proofs don't cover time or memory. A limit is meant to save the work of listing the other peaks' contributors and the other options' attendees. It's proved that the routines that make those lists are only asked for as many as are returned, but the saving itself is only tested. Likewise, it's proved that peaks, contributors and openings only search an index that has no items with a weight of 0, but the time that they take is only tested.
 
 The proofs rest on the definition of load in inner/items.stet, which proved.stet checks against simpler rules, and on the claims of Stet's standard library.
 
@@ -165,6 +165,7 @@ A `Span` that ends before it starts, or a negative `Amount`, such as a fixed cap
 - No query scans the load outside its window. test/narrow.stet fails if narrow queries are much slower on a large load than on a small one.
 - A `limit` on peaks saves the work of gathering the others' contributors. test/limit.stet fails if the first of a car park's 100,000 peaks takes much longer than listing its steps.
 - A `limit` on a meeting's options saves the work of listing the others' attendees. test/limit.stet fails if the first of about 200,000 takes much longer for 2,000 people than for 2.
+- Items with a weight of 0 don't slow peaks, contributors or openings. test/weightless.stet fails if those take much longer with 20,000 such items than with none.
 - The speed of finding a meeting. test/year.stet fails if a year's options, or those of a crowd of 100,000, take far longer than building their load. That includes a window with over 10^15 points of a grid.
 - The speed of `Load.of` and of queries about a whole load. test/large.stet runs them on a million items, in shapes that would make a careless version quadratic.
 - The wording of the seven error messages (tests/messages.tests).

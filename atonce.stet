@@ -49,8 +49,14 @@ LoadError is Shown {
 }
 
 // How much is happening at each moment. It never changes once it's built.
-pub type Load { pub readonly items: List<Item>, profile: Profile, index: Index }
-  claim @index.is_of(@items)
+pub type Load {
+  pub readonly items: List<Item>,
+  profile: Profile,
+  weighted: Index,
+  weightless: Index,
+}
+  claim @weighted.kind == :weighted and @weighted.is_of(@items)
+  claim @weightless.kind == :weightless and @weightless.is_of(@items)
   claim every item in @items { item.is_valid() }
   claim every moment in earliest..latest { @profile.at(moment) == load_at(@items, moment) }
 
@@ -88,7 +94,12 @@ pub fn Load.of(take items: List<Item>) -> Load fails LoadError {
   }
 
   profile = sweep.add_up(blocks_of(items)) catch e { fail :too_heavy_at(e.moment) }
-  Load { index: Index.of(items), items, profile }
+  Load {
+    weighted: Index.of(items, :weighted),
+    weightless: Index.of(items, :weightless),
+    items,
+    profile,
+  }
 }
 
 // Returns the total weight that's active at a moment.
@@ -223,10 +234,10 @@ pub fn Load.contributors(self, during: Span) -> List<Size> {
   // Items that weigh nothing cost no time, since they aren't among those that are searched.
   claim every Index.overlapping(index, _, _) returned _ { index.is_all_weighted(@items) }
 
-  @index.overlapping(@items, during).filter(at => contributes(@items[at], during.start, during.end))
+  @weighted.overlapping(@items, during)
 }
 
-// Returns the items that overlap a span, which are all that a question about it depends on.
+// Returns the items that overlap a span, whatever they weigh, for a question about who is busy.
 fn Load.items_during(self, during: Span) -> List<Item> {
   claim every item in result { @items.has(item) }
   claim every item in @items {
@@ -235,7 +246,8 @@ fn Load.items_during(self, during: Span) -> List<Item> {
 
   claim every item in result { max(item.start, during.start) < min(item.end, during.end) }
 
-  @index.overlapping(@items, during).map(at => @items[at])
+  found = @weighted.overlapping(@items, during) + @weightless.overlapping(@items, during)
+  found.map(at => @items[at])
 }
 
 // Returns each level that's reached in a window, lowest first, with the time that's spent there.

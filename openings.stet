@@ -64,7 +64,7 @@ fn Load.held_during(self, owner: Text?, during: Span) -> Profile {
   }
 
   name = owner else return Builder.new().finish(0)
-  nearby = @items_during(during)
+  nearby = @contributors(during).map(at => @items[at])
   prove every moment in during.start..during.end {
     held_by(nearby, owner, moment) == held_by(@items, owner, moment)
   } by {

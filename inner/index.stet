@@ -1,6 +1,6 @@
-// Finds the items that overlap a span, without looking at all the others.
+// Finds the items of one kind that overlap a span, without looking at all the others.
 
-import ./items { Item }
+import ./items { Item, Kind, kind_of }
 import ./spans { Span }
 
 // An item's times, and its position in the caller's list.
@@ -10,7 +10,7 @@ fn Entry.overlaps(self, span: Span) -> Bool { max(@start, span.start) < min(@end
 
 // The entries are sorted by their starts. Each is the last of a block, and its reach is the latest
 // end in that block, so a search can skip a block that's over before its span begins.
-pub type Index { entries: List<Entry>, reaches: List<Int> }
+pub type Index { pub readonly kind: Kind, entries: List<Entry>, reaches: List<Int> }
   claim @reaches.size == @entries.size
   claim every j in 0..@entries.size {
     every i in 0..j {
@@ -30,15 +30,18 @@ fn block_start(last: Size) -> Size {
   last & (last + 1)
 }
 
-// Whether there's an entry for each of the items, and for nothing else.
+// Whether there's an entry for each item of its kind, and for nothing else.
 pub spec fn Index.is_of(self, items: [Item]) -> Bool {
   (every entry in @entries {
     entry.position < items.size
+      and kind_of(items[entry.position]) == @kind
       and entry.start == items[entry.position].start
       and entry.end == items[entry.position].end
   })
     and every at in 0..items.size {
-      any entry in @entries { entry.position == at }
+      if kind_of(items[at]) == @kind {
+        any entry in @entries { entry.position == at }
+      }
     }
 }
 
@@ -49,17 +52,21 @@ pub spec fn Index.is_all_weighted(self, items: [Item]) -> Bool {
   }
 }
 
-pub fn Index.of(items: [Item]) -> Index {
-  claim result.is_of(items)
+pub fn Index.of(items: [Item], kind: Kind) -> Index {
+  claim result.kind == kind and result.is_of(items)
 
-  var entries = List.filled_by(items.size, position => Entry {
-    start: items[position].start,
-    end: items[position].end,
-    position,
-  })
+  var entries = List<Entry>()
+  for position, item in items {
+    invariant every entry in entries { entry.position < position }
+    invariant entries.all_distinct(entry => entry.position)
+
+    if kind_of(item) == kind {
+      entries.push(Entry { start: item.start, end: item.end, position })
+    }
+  }
 
   entries.sort_by_int(entry => entry.start)
-  Index { reaches: List.filled_by(entries.size, last => reach_of(entries, last)), entries }
+  Index { kind, reaches: List.filled_by(entries.size, last => reach_of(entries, last)), entries }
 }
 
 fn reach_of(entries: [Entry], last: Size) -> Int {
@@ -78,12 +85,14 @@ pub spec fn is_rising(positions: [Size]) -> Bool {
   }
 }
 
-// Returns the positions of the items that share a moment with a span, in order.
+// Returns the positions of the items of its kind that share a moment with a span, in order.
 pub fn Index.overlapping(self, items: [Item], span: Span) -> List<Size> {
   proved require @is_of(items)
   claim every at: Size {
     result.has(at)
-      == (at < items.size and max(items[at].start, span.start) < min(items[at].end, span.end))
+      == (at < items.size
+        and kind_of(items[at]) == @kind
+        and max(items[at].start, span.start) < min(items[at].end, span.end))
   }
 
   claim is_rising(result)

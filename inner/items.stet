@@ -12,6 +12,13 @@ pub data Item { start: Int, end: Int, weight: Int = 1, owner: Text? = none }
 // overload.
 pub fn Item.is_valid(self) -> Bool { @start <= @end and @weight >= 0 and @owner != "" }
 
+// A weightless item adds no load, so only a question about who is busy has to look at it.
+pub type Kind = weighted | weightless
+
+pub fn kind_of(item: Item) -> Kind {
+  if item.weight > 0 { :weighted } else { :weightless }
+}
+
 pub spec fn Item.weight_at(self, moment: Int) -> Int {
   if @start <= moment < @end { @weight } else { 0 }
 }
@@ -29,11 +36,12 @@ pub spec fn held_by(items: [Item], owner: Text?, moment: Int) -> Int {
   }
 }
 
-// What an owner holds only depends on which items are active, so the others can be left out.
+// What an owner holds only depends on the items that have weight at the moment, so the others can
+// be left out.
 pub proof fn only_active_items_hold(items: [Item], kept: [Item], owner: Text?, moment: Int) {
   require every item in kept { items.has(item) }
   require every item in items {
-    if item.start <= moment < item.end { kept.has(item) }
+    if item.weight_at(moment) > 0 { kept.has(item) }
   }
 
   claim held_by(kept, owner, moment) == held_by(items, owner, moment)

@@ -7,7 +7,7 @@ import ./items { Item }
 pub data Peak { start: Int, end: Int, level: Int, contributors: List<Size> }
 
 // Whether an item has weight at some moment from start up to end.
-pub fn contributes(item: Item, start: Int, end: Int) -> Bool {
+pub spec fn contributes(item: Item, start: Int, end: Int) -> Bool {
   claim result == any moment in start..end { item.weight_at(moment) > 0 }
 
   prove if item.weight > 0 and max(item.start, start) < min(item.end, end) {
