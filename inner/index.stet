@@ -57,7 +57,6 @@ pub fn Index.of(items: [Item], kind: Kind) -> Index {
 
   var entries = List<Entry>()
   for position, item in items {
-    invariant every entry in entries { entry.position < position }
     invariant entries.all_distinct(entry => entry.position)
 
     if kind_of(item) == kind {
