@@ -1,7 +1,7 @@
 // Asks about narrow windows of a small load and of a large one, which should take about as long.
 // It compares the two, and sets no time of its own, so that a slow machine passes too.
 
-import atonce { Booking, Capacity, CapacityChange, Item, Load, Meeting, Span, Venue }
+import atonce { Amount, Booking, Capacity, CapacityChange, Item, Load, Meeting, Span, Venue }
 
 const period = 10
 
@@ -11,26 +11,28 @@ const most_slowdown = 20
 // Every period is the same, so a window of one period has the same answers wherever it is.
 type Calendar { periods: Int, load: Load, changing: Capacity, shifts: Capacity }
 
-fn Calendar.new(periods: Int) -> Calendar {
+// One long item that's in every window mustn't make a search look at all that start after it. Items
+// with and without weight are indexed apart, so each period has both kinds, whichever the long one
+// is. The capacities have room for it, so that its weight changes no overload or opening.
+fn Calendar.new(periods: Int, long_weight: Amount) -> Calendar {
   starts = List.filled_by(periods, i => i * period)
+  long = Item { start: 0, end: periods * period, weight: long_weight, owner: "away" }
   items = starts.flat_map(start => [
     Item { start, end: start + 6, owner: "{start % 70}" },
     Item { start: start + 2, end: start + 4, weight: 2 },
+    Item { start: start + 7, end: start + 9, weight: 0 },
   ])
   changes = starts.flat_map(from => [
-    CapacityChange { from, level: 2 },
-    CapacityChange { from: from + 8, level: 0 },
+    CapacityChange { from, level: 2 + long_weight },
+    CapacityChange { from: from + 8, level: long_weight },
   ])
   shifts = starts.map(start => Item { start, end: start + 8, weight: 2 })
 
-  // One item that's in every window mustn't make a search look at all that start after it.
-  away = Item { start: 0, end: periods * period, weight: 0, owner: "away" }
-
   Calendar {
     periods,
-    load: Load.of(items + [away]),
+    load: Load.of(items + [long]),
     changing: Capacity.changing(0, changes),
-    shifts: Capacity.from_load(Load.of(shifts)),
+    shifts: Capacity.from_load(Load.of(shifts + [long])),
   }
 }
 
@@ -63,14 +65,27 @@ fn check(small: [Calendar], large: [Calendar], name: Str, is_right: fn(Calendar,
   if slow > quick * most_slowdown + 1ms { panic("{name} looks at more than its window") }
 }
 
-fn main() {
-  (small, large) = (List.filled(2, Calendar.new(50)), List.filled(2, Calendar.new(200_000)))
+fn check_every_query(long_weight: Amount) {
+  Console.print("With a long item of weight {long_weight}:")
+  small = List.filled(2, Calendar.new(50, long_weight))
+  large = List.filled(2, Calendar.new(200_000, long_weight))
+  (highest, contributors) = (3 + long_weight, if long_weight > 0 { 3 } else { 2 })
   booking = Booking { length: 2 }
 
   check(small, large, "extent", (calendar, day) => calendar.load.extent().end >= day.end - 4)
-  check(small, large, "level_at", (calendar, day) => calendar.load.level_at(day.start + 3) == 3)
+  check(
+    small,
+    large,
+    "level_at",
+    (calendar, day) => calendar.load.level_at(day.start + 3) == highest,
+  )
   check(small, large, "steps", (calendar, day) => calendar.load.steps(day).size == 4)
-  check(small, large, "highest_level", (calendar, day) => calendar.load.highest_level(day) == 3)
+  check(
+    small,
+    large,
+    "highest_level",
+    (calendar, day) => calendar.load.highest_level(day) == highest,
+  )
   check(
     small,
     large,
@@ -89,11 +104,12 @@ fn main() {
 
   check(small, large, "contributors", (calendar, day) => {
     overload = calendar.load.overloads(calendar.changing, day)[0]
-    calendar.load.contributors(Span { start: overload.start, end: overload.end }).size == 2
+    calendar.load.contributors(Span { start: overload.start, end: overload.end }).size
+      == contributors
   })
 
   check(small, large, "peaks", (calendar, day) => {
-    calendar.load.peaks(day).map(peak => peak.contributors.size) == [2]
+    calendar.load.peaks(day).map(peak => peak.contributors.size) == [contributors]
   })
 
   check(small, large, "openings for an owner", (calendar, day) => {
@@ -121,4 +137,9 @@ fn main() {
       calendar.load.meeting_options(Meeting { ..meeting, needed: 0 }, day, calendar.load, venue)
     options.map(option => option.end - option.start) == [2, 4]
   })
+}
+
+fn main() {
+  check_every_query(long_weight: 0)
+  check_every_query(long_weight: 1)
 }
