@@ -1,27 +1,12 @@
 // Asks for the first of very many peaks, and the first of very many options for a meeting. Only
 // that one's list should be gathered, so it should take about as long as a call that gathers few or
-// none. It compares the two, and sets no time of its own, so that a slow machine passes too.
+// none.
 
 import atonce { Item, Load, Meeting, Span }
+import ./timing { compare, time_of }
 
 const spaces = 2_000
 const visits = 100_000
-
-// Finding the first peak takes a few times as long, and gathering every peak's cars takes
-// thousands of times as long.
-const most_slowdown = 50
-
-// Keeps the best of a few rounds, since another process may interrupt any one of them.
-fn time_of(name: Str, is_right: fn() -> Bool) -> Duration {
-  var best = 24h
-  for _ in 0..7 {
-    started = Clock.monotonic()
-    if not is_right() { panic("{name}: the answer is wrong") }
-    best = min(best, Clock.monotonic() - started)
-  }
-
-  best
-}
 
 // A car park fills 100,000 times.
 fn check_peaks() {
@@ -35,10 +20,9 @@ fn check_peaks() {
     peak.start == 0 and peak.end == 1 and peak.level == spaces and peak.contributors == cars
   })
 
-  Console.print("{steps} for the steps, and {first} for the first peak")
-
-  // The extra millisecond is for calls that are too quick for the clock to measure.
-  if first > steps * most_slowdown + 1ms { panic("peaks gathers contributors past its limit") }
+  // Finding the first peak takes a few times as long as listing the steps, and gathering every
+  // peak's cars takes thousands of times as long.
+  compare("the first peak, and the steps", first, steps, most_slowdown: 50)
 }
 
 // The first of 2,000 people is busy 100,000 times, and the rest are always free.
@@ -49,11 +33,10 @@ fn check_meetings() {
   window = Span { start: 0, end: 200_000 }
   (few, all) =
     (time_first_option(calendar, names[..2], window), time_first_option(calendar, names, window))
-  Console.print("{few} for the first option with 2 people, and {all} with 2,000")
 
   // There are as many options either way, so these take about as long. Listing every option's
   // attendees takes over a hundred times as long.
-  if all > few * 20 + 1ms { panic("meeting_options lists attendees past its limit") }
+  compare("the first option with 2,000 people, and with 2", all, few, most_slowdown: 20)
 }
 
 fn time_first_option(calendar: Load, names: [Text], window: Span) -> Duration {

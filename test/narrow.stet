@@ -1,7 +1,7 @@
 // Asks about narrow windows of a small load and of a large one, which should take about as long.
-// It compares the two, and sets no time of its own, so that a slow machine passes too.
 
 import atonce { Amount, Booking, Capacity, CapacityChange, Item, Load, Meeting, Span, Venue }
+import ./timing { compare, time_of }
 
 const period = 10
 
@@ -36,33 +36,22 @@ fn Calendar.new(periods: Int, long_weight: Amount) -> Calendar {
   }
 }
 
-// Times windows from the first period to the last. It keeps the best of a few rounds, since another
-// process may interrupt any one of them.
-fn time_of(copies: [Calendar], name: Str, is_right: fn(Calendar, Span) -> Bool) -> Duration {
-  var best = 24h
-  for _ in 0..7 {
-    started = Clock.monotonic()
-    for query in 0..200 {
-      // With just one copy, the optimizer would move a call that has no window out of this loop.
-      calendar = copies[query % copies.size]
-      start = query % 50 * (calendar.periods - 1) / 49 * period
-      if not is_right(calendar, Span { start, end: start + period }) {
-        panic("{name}: the answer from {start} is wrong")
-      }
-    }
-
-    best = min(best, Clock.monotonic() - started)
+// Asks about windows from the first period to the last.
+fn are_all_right(copies: [Calendar], is_right: fn(Calendar, Span) -> Bool) -> Bool {
+  for query in 0..200 {
+    // With just one copy, the optimizer would move a call that has no window out of this loop.
+    calendar = copies[query % copies.size]
+    start = query % 50 * (calendar.periods - 1) / 49 * period
+    if not is_right(calendar, Span { start, end: start + period }) { return false }
   }
 
-  best
+  true
 }
 
 fn check(small: [Calendar], large: [Calendar], name: Str, is_right: fn(Calendar, Span) -> Bool) {
-  (quick, slow) = (time_of(small, name, is_right), time_of(large, name, is_right))
-  Console.print("{name}: {quick} on the small load, and {slow} on the large one")
-
-  // The extra millisecond is for calls that are too quick for the clock to measure.
-  if slow > quick * most_slowdown + 1ms { panic("{name} looks at more than its window") }
+  quick = time_of(name, () => are_all_right(small, is_right))
+  slow = time_of(name, () => are_all_right(large, is_right))
+  compare("{name}, on the large load and the small", slow, quick, most_slowdown)
 }
 
 fn check_every_query(long_weight: Amount) {

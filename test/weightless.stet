@@ -1,8 +1,8 @@
 // Asks the same questions of a load with and without many items that weigh nothing, which should
-// take about as long. It compares the two, and sets no time of its own, so that a slow machine
-// passes too.
+// take about as long.
 
 import atonce { Booking, Capacity, Item, Load, Span }
+import ./timing { compare, time_of }
 
 const permits = 20_000
 const visits = 100_000
@@ -58,33 +58,18 @@ fn are_openings_right(load: Load) -> Bool {
   true
 }
 
-// Keeps the best of a few rounds, since another process may interrupt any one of them.
-fn time_of(load: Load, name: Str, is_right: fn(Load) -> Bool) -> Duration {
-  var best = 24h
-  for _ in 0..5 {
-    started = Clock.monotonic()
-    if not is_right(load) { panic("{name}: the answer is wrong") }
-    best = min(best, Clock.monotonic() - started)
-  }
-
-  best
-}
-
-fn compare(plain: Load, padded: Load, name: Str, is_right: fn(Load) -> Bool) {
-  (quick, slow) = (time_of(plain, name, is_right), time_of(padded, name, is_right))
-  Console.print("{name}: {quick} without them, and {slow} with them")
-
-  // The extra millisecond is for calls that are too quick for the clock to measure.
-  if slow > quick * most_slowdown + 1ms { panic("{name}: items that weigh nothing cost time") }
+fn check_query(plain: Load, padded: Load, name: Str, is_right: fn(Load) -> Bool) {
+  (quick, slow) = (time_of(name, () => is_right(plain)), time_of(name, () => is_right(padded)))
+  compare("{name}, with and without them", slow, quick, most_slowdown)
 }
 
 fn check(shape: Str, permit_at: fn(Int) -> Item) {
   plain = load_with([])
   padded = load_with(List.filled_by(permits, i => Item { ..permit_at(i), weight: 0 }))
-  compare(plain, padded, "{shape}, peaks", are_peaks_right)
-  compare(plain, padded, "{shape}, contributors", are_contributors_right)
-  compare(plain, padded, "{shape}, contributors of earlier time", is_earlier_time_quiet)
-  compare(plain, padded, "{shape}, openings", are_openings_right)
+  check_query(plain, padded, "{shape}, peaks", are_peaks_right)
+  check_query(plain, padded, "{shape}, contributors", are_contributors_right)
+  check_query(plain, padded, "{shape}, contributors of earlier time", is_earlier_time_quiet)
+  check_query(plain, padded, "{shape}, openings", are_openings_right)
 }
 
 fn main() {
