@@ -128,7 +128,29 @@ fn check_every_query(long_weight: Amount) {
   })
 }
 
+// However many short items start after a long one, the last are as quick to ask about as the first.
+fn check_late_contributors() {
+  (count, asked) = (200_000, 2_000)
+  short = List.filled_by(count, i => Item { start: i * period, end: i * period + 6 })
+  load = Load.of([Item { start: 0, end: count * period }] + short)
+
+  early = time_of("early contributors", () => are_contributors_right(load, 0, asked))
+  late = time_of("late contributors", () => are_contributors_right(load, count - asked, count))
+  compare("contributors, near the end and near the start", late, early, most_slowdown)
+  if not are_contributors_right(load, 0, count) { panic("a period's contributors are wrong") }
+}
+
+fn are_contributors_right(load: Load, first: Int, past: Int) -> Bool {
+  for i in first..past {
+    span = Span { start: i * period, end: (i + 1) * period }
+    if load.contributors(span) != [0, i + 1] { return false }
+  }
+
+  true
+}
+
 fn main() {
+  check_late_contributors()
   check_every_query(long_weight: 0)
   check_every_query(long_weight: 1)
 }

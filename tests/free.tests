@@ -32,6 +32,14 @@ test "those who are free stay in the order given, whatever order the items are i
     == ["cy", "di"]
 }
 
+test "nobody is busy in a span with no length, or because of an item with none" {
+  load =
+    Load.of([Item { start: 0, end: 10, owner: "Ann" }, Item { start: 11, end: 11, owner: "Bo" }])
+  pair: Set<Text> = Set.of(["Bo", "Ann"])
+  expect load.free_throughout(pair, each(between(5, 5), between(10, 12))).keys() == ["Bo", "Ann"]
+  expect load.free_stretches(pair, 2, between(0, 12), length: 0) == [between(10, 12)]
+}
+
 test "needing nobody always works, and needing more than everyone never does" {
   expect diary().free_stretches(Set(), 0, between(0, 10)) == [between(0, 10)]
   expect diary().free_stretches(team, each(4, Int.max_value()), between(0, 10)) == []

@@ -14,6 +14,16 @@ test "separate stretches at one level add up, and quiet time counts as level 0" 
   expect load.time_at_each_level(between(2, 2)) == []
 }
 
+test "an item with no weight doesn't widen the extent, or add to the quiet time" {
+  load = Load.of([
+    Item { start: 0, end: 20, weight: 0, owner: "Ann" },
+    Item { start: 5, end: 7, weight: 2 },
+    Item { start: 9, end: 10 },
+  ])
+  expect load.extent() == between(5, 10)
+  expect load.time_at_each_level() == [row(0, 2), row(1, 1), row(2, 2)]
+}
+
 test "a time can be longer than an Int can say" {
   all_time = between(Int.min_value(), Int.max_value())
   expect Load.of([Item { start: 0, end: 1 }]).time_at_each_level(all_time)

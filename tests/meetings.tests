@@ -57,6 +57,18 @@ test "a venue has to have room throughout, as it would for a booking with no own
     == [option(14, 16, ["Ann", "Cy", "Bo"]), option(10, 12, ["Ann", "Bo"]), option(11, 13, ["Ann"])]
 }
 
+test "a venue's capacity can follow shifts" {
+  shifts = Load.of([Item { start: 8, end: 12 }, Item { start: 10, end: 16 }])
+  (bookings, capacity) = (Load.of([Item { start: 9, end: 11 }]), Capacity.from_load(shifts))
+  (calendar, day, venue) = (Load.of([]), between(0, 24), Venue { bookings, capacity })
+  meeting = Meeting { required: Set.of(["Ann"]), length: 2 }
+
+  expect calendar.meeting_options(meeting, day, venue: venue) == [option(10, 16, ["Ann"])]
+  expect calendar.meeting_options(Meeting { ..meeting, grid: 4 }, day, venue: venue)
+    == [option(12, 14, ["Ann"])]
+  expect calendar.meeting_options(meeting, day, venue: Venue { ..venue, weight: 2 }) == []
+}
+
 test "a meeting with no weight still keeps out of an overloaded venue" {
   (bookings, capacity) = (Load.of([item("Ann", 3, 4)]), Capacity.fixed(0))
   (meeting, venue) = (Meeting { length: 2, needed: 0 }, Venue { bookings, capacity, weight: 0 })

@@ -27,6 +27,13 @@ test "a booking can overlap its owner's items, unless it's heavier" {
   expect load.openings(room, Booking { length: 1, owner: "bo" }, day) == around
 }
 
+test "an owner's item with no weight holds no room for their booking" {
+  load = Load.of([Item { start: 0, end: 10, weight: 0, owner: "Ann" }, Item { start: 2, end: 4 }])
+  (room, day, booking) = (Capacity.fixed(1), between(0, 10), Booking { length: 1, owner: "Ann" })
+  expect load.openings(room, booking, day) == [between(0, 2), between(4, 10)]
+  expect load.openings(room, Booking { ..booking, weight: 0 }, day) == [day]
+}
+
 test "an overload is never offered, even to a booking that adds nothing" {
   load = Load.of([Item { start: 2, end: 4, weight: 3, owner: "ann" }])
   booking = each(Booking { length: 0, weight: 0 }, Booking { length: 1, owner: "ann" })

@@ -24,6 +24,17 @@ test "a handover isn't a peak of two" {
   expect load.peaks() == [peak(0, 9, 1, [0, 1])]
 }
 
+test "an item that's hidden by its owner's heavier one contributes, if it's in the window" {
+  load = Load.of([
+    Item { start: 0, end: 4, weight: 3, owner: "Ann" },
+    Item { start: 1, end: 3, owner: "Ann" },
+    Item { start: 4, end: 8, weight: 3, owner: "Bo" },
+  ])
+
+  expect load.peaks() == [peak(0, 8, 3, [0, 1, 2])]
+  expect load.peaks(between(3, 6)) == [peak(3, 6, 3, [0, 2])]
+}
+
 test "an item that only touches a peak, or has no weight, doesn't contribute to it" {
   load = Load.of([
     Item { start: 0, end: 3 },
