@@ -1,5 +1,7 @@
 import atonce { Item, Load }
-import ./model { Drawn, Small, Tick, between }
+import ./inputs { Drawn, Small, Tick }
+import ./model
+import ./shorthand { between }
 
 const team: Set<Text> = Set.of(["ann", "bo", "cy"])
 
@@ -53,8 +55,8 @@ test "free stretches match the model" (
   a: Tick,
   b: Tick,
 ) {
-  (items, window) = (model.items_of(drawn), between(a, b))
-  people = Set.of(invited.map(number => model.owner_of(number) else "has no items"))
+  (items, window) = (inputs.items_of(drawn), between(a, b))
+  people = Set.of(invited.map(number => inputs.owner_of(number) else "has no items"))
   expected = model
     .runs(window, moment => people.count(name => model.is_free(items, name, moment)) >= needed)
     .filter(run => run.end - run.start >= length)

@@ -1,11 +1,7 @@
 import atonce { Amount, Capacity, CapacityChange, Item, Load, Meeting, MeetingOption, Venue }
-import ./model { Drawn, Invitation, Limits, Small, Tick, between }
-
-fn item(owner: Str, start: Int, end: Int) -> Item { Item { start, end, owner } }
-
-fn option(start: Int, end: Int, attendees: [Str]) -> MeetingOption {
-  MeetingOption { start, end, attendees }
-}
+import ./inputs { Drawn, Invitation, Limits, Small, Tick }
+import ./model
+import ./shorthand { between, item, option }
 
 fn with_ann(length: Amount, grid: Amount) -> Meeting {
   Meeting { required: Set.of(["Ann"]), length, grid }
@@ -101,7 +97,7 @@ type Spacing = Int where 1 <= it <= 6
 
 // Moves the Ticks so that there are as many on either side of 0.
 fn centered(drawn: [Drawn]) -> List<Item> {
-  model.items_of(drawn)
+  inputs.items_of(drawn)
     .map(each_one => Item { ..each_one, start: each_one.start - 6, end: each_one.end - 6 })
 }
 

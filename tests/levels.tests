@@ -1,5 +1,7 @@
 import atonce { Item, LevelTime, Load }
-import ./model { Drawn, Tick, between }
+import ./inputs { Drawn, Tick }
+import ./model
+import ./shorthand { between }
 
 fn row(level: Int, time: u64) -> LevelTime { LevelTime { level, time } }
 
@@ -31,11 +33,11 @@ test "a time can be longer than an Int can say" {
 }
 
 test "times match the model" (drawn: List<Drawn>, a: Tick, b: Tick) {
-  items = model.items_of(drawn)
+  items = inputs.items_of(drawn)
   expect Load.of(items).time_at_each_level(between(a, b)) == model.times(items, between(a, b))
 }
 
 test "without a window, only quiet time inside the extent counts" (drawn: List<Drawn>) {
-  items = model.items_of(drawn)
+  items = inputs.items_of(drawn)
   expect Load.of(items).time_at_each_level() == model.times(items, model.extent(items))
 }

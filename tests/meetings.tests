@@ -1,11 +1,7 @@
 import atonce { Amount, Capacity, CapacityChange, Item, Load, Meeting, MeetingOption, Venue }
-import ./model { Drawn, Invitation, Limits, Small, Tick, between }
-
-fn item(owner: Str, start: Int, end: Int) -> Item { Item { start, end, owner } }
-
-fn option(start: Int, end: Int, attendees: [Str]) -> MeetingOption {
-  MeetingOption { start, end, attendees }
-}
+import ./inputs { Drawn, Invitation, Limits, Small, Tick }
+import ./model
+import ./shorthand { between, item, option }
 
 test "the same people have to be free for the whole meeting, and enough of them" {
   calendar = Load.of([item("Ann", 9, 10), item("Bo", 10, 11)])
@@ -139,8 +135,8 @@ test "options match the model" (
   b: Tick,
   limit: Amount,
 ) {
-  (items, meeting, window) = (model.items_of(drawn), invitation.meeting(), between(a, b))
-  shifts = drawn_shifts.map(all => model.items_of(all))
+  (items, meeting, window) = (inputs.items_of(drawn), invitation.meeting(), between(a, b))
+  shifts = drawn_shifts.map(all => inputs.items_of(all))
   expected = model.meeting_options(items, meeting, window, shifts, _ => true)
 
   (load, hours) = (Load.of(items), shifts.map(all => Load.of(all)))
@@ -156,8 +152,9 @@ test "options at a venue match the model" (
   limits: Limits,
   weight: Small,
 ) {
-  (items, meeting, window) = (model.items_of(drawn), invitation.meeting(), between(0, 12))
-  (shifts, booked) = (drawn_shifts.map(all => model.items_of(all)), model.items_of(drawn_bookings))
+  (items, meeting, window) = (inputs.items_of(drawn), invitation.meeting(), between(0, 12))
+  (shifts, booked) =
+    (drawn_shifts.map(all => inputs.items_of(all)), inputs.items_of(drawn_bookings))
   expected = model.meeting_options(items, meeting, window, shifts, moment => {
     model.level(booked, moment) + weight <= limits.at(moment)
   })

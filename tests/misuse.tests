@@ -3,7 +3,8 @@
 import atonce { Booking, Capacity, Item, Load, Meeting, Span, Venue }
 import sim
 import tasks
-import ./model { between }
+import ./inputs
+import ./shorthand { between }
 
 fn panics(question: concurrent fn() -> Size) -> Bool {
   sim.allow_panics(1)
@@ -22,7 +23,7 @@ test "a window can be empty, but it can't be backwards" {
 
 test "an amount can be 0, but it can't be negative" {
   amount = each(-1, 0)
-  (day, room, team) = (between(0, 9), Capacity.fixed(1), Set.of(model.names))
+  (day, room, team) = (between(0, 9), Capacity.fixed(1), Set.of(inputs.names))
   refused = [
     panics(() => load().peaks(limit: amount).size),
     panics(() => load().overloads(Capacity.fixed(amount)).size),

@@ -3,34 +3,7 @@
 
 import atonce { Booking, CapacityChange, Item, LevelTime, Meeting, MeetingOption, Overload, Peak }
 import atonce { Span, Step }
-
-// Generated times and weights are small, so that spans often overlap, touch and tie.
-pub type Tick = Int where 0 <= it <= 12
-pub type Small = Int where 0 <= it <= 3
-
-pub data Drawn { from: Tick, to: Tick, weight: Small, owner: Small }
-
-pub fn items_of(drawn: [Drawn]) -> List<Item> {
-  drawn.map(each_one => {
-    span = between(each_one.from, each_one.to)
-    Item {
-      start: span.start,
-      end: span.end,
-      weight: each_one.weight,
-      owner: owner_of(each_one.owner),
-    }
-  })
-}
-
-pub const names: List<Text> = ["ann", "bo", "cy"]
-
-pub fn owner_of(number: Small) -> Text? {
-  if number == 0 { none } else { names[number - 1] }
-}
-
-pub fn between(a: Int, b: Int) -> Span { Span { start: min(a, b), end: max(a, b) } }
-
-pub fn step(start: Int, end: Int, level: Int) -> Step { Step { start, end, level } }
+import ./shorthand { between, step }
 
 pub fn moments(span: Span) -> List<Int> {
   List.filled_by(span.end - span.start, offset => span.start + offset)
@@ -90,7 +63,7 @@ pub fn contributors(items: [Item], span: Span) -> List<Size> {
   positions
 }
 
-// From the first moment that has any load to the last. The items have to be within the Ticks.
+// From the first moment that has any load to the last. The items have to be within 0 to 12.
 pub fn extent(items: [Item]) -> Span {
   loaded = moments(between(0, 12)).filter(moment => level(items, moment) > 0)
   if loaded.is_empty() { between(0, 0) } else { between(loaded[0], loaded[loaded.size - 1] + 1) }
@@ -139,24 +112,10 @@ pub fn openings(
     .filter(run => run.end - run.start >= booking.length)
 }
 
-pub type Limit = Int where 0 <= it <= 7
-
-// A capacity, with at most one change at each moment.
-pub data Limits { initial: Limit, changes: Map<Tick, Limit> }
-
-pub fn Limits.at(self, moment: Int) -> Int {
-  for from in reverse 0..=moment {
-    if Tick.of(from) is some(tick) and @changes.get(tick) is some(limit) { return limit }
-  }
-
-  @initial
-}
-
-pub fn Limits.capacity(self) -> atonce.Capacity {
-  atonce.Capacity.changing(@initial, @changes.map((from, limit) => CapacityChange {
-    from,
-    level: limit,
-  }))
+// The level of the latest change so far, or the initial one if there's been none.
+pub fn capacity_at(initial: Int, changes: [CapacityChange], moment: Int) -> Int {
+  so_far = changes.filter(change => change.from <= moment)
+  so_far.max_by(change => change.from)?.level else initial
 }
 
 // The longest runs of moments that pass a test.
@@ -176,19 +135,6 @@ fn is_available(items: [Item], shifts: List<Item>?, name: Str, span: Span) -> Bo
     is_working = if shifts is some(all) { not is_free(all, name, moment) } else { true }
     is_working and is_free(items, name, moment)
   })
-}
-
-pub data Invitation { guests: List<(Small, Small)>, length: Small, needed: Small }
-
-// Most of those who are invited are optional, so that there's often more than one option.
-pub fn Invitation.meeting(self) -> Meeting {
-  var meeting = Meeting { length: @length, needed: @needed }
-  for (number, rank) in @guests {
-    name = owner_of(number) else "has no items"
-    if rank == 3 { meeting.required.add(name) } else { meeting.optional.add(name) }
-  }
-
-  meeting
 }
 
 // Tries each start on the grid in turn. It stretches the last option if that ends with the start

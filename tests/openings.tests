@@ -1,5 +1,7 @@
 import atonce { Booking, Capacity, CapacityChange, Item, Load }
-import ./model { Drawn, Limits, Small, Tick, between }
+import ./inputs { Drawn, Limits, Small, Tick }
+import ./model
+import ./shorthand { between }
 
 test "an opening can be exactly as long as the booking, and touch its neighbors" {
   load = Load.of([Item { start: 2, end: 4 }, Item { start: 7, end: 8 }])
@@ -56,9 +58,9 @@ test "openings are where the model can add the booking" (
   wanted: Drawn,
   length: Small,
 ) {
-  items = model.items_of(drawn)
+  items = inputs.items_of(drawn)
   window = between(wanted.from, wanted.to)
-  booking = Booking { length, weight: wanted.weight, owner: model.owner_of(wanted.owner) }
+  booking = Booking { length, weight: wanted.weight, owner: inputs.owner_of(wanted.owner) }
   expect Load.of(items).openings(limits.capacity(), booking, window)
     == model.openings(items, booking, window, moment => limits.at(moment))
 }
@@ -71,7 +73,7 @@ test "taking openings one after another never makes an overload" (
   capacity = limits.capacity()
   var items = List<Item>()
   for request in requests {
-    booking = Booking { length, weight: request.weight, owner: model.owner_of(request.owner) }
+    booking = Booking { length, weight: request.weight, owner: inputs.owner_of(request.owner) }
     openings = Load.of(items).openings(capacity, booking, between(request.from, request.to))
     if openings.last() is some(opening) {
       items.push(Item {

@@ -1,5 +1,7 @@
 import atonce { Capacity, CapacityChange, Item, Load, Overload }
-import ./model { Drawn, Limits, Tick, between }
+import ./inputs { Drawn, Limits, Tick }
+import ./model
+import ./shorthand { between }
 
 fn overload(start: Int, end: Int, excess: Int) -> Overload { Overload { start, end, excess } }
 
@@ -31,13 +33,13 @@ test "an overload can be as large and as long as an Int allows" {
 }
 
 test "overloads match the model" (drawn: List<Drawn>, limits: Limits, a: Tick, b: Tick) {
-  (items, window) = (model.items_of(drawn), between(a, b))
+  (items, window) = (inputs.items_of(drawn), between(a, b))
   expect Load.of(items).overloads(limits.capacity(), window)
     == model.overloads(items, window, moment => limits.at(moment))
 }
 
 test "without a window, every overload is found" (drawn: List<Drawn>, limits: Limits) {
-  items = model.items_of(drawn)
+  items = inputs.items_of(drawn)
   expect Load.of(items).overloads(limits.capacity())
     == model.overloads(items, between(-1, 13), moment => limits.at(moment))
 }

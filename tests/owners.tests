@@ -1,5 +1,7 @@
 import atonce { Booking, Capacity, Item, Load, Overload }
-import ./model { Drawn, between, step }
+import ./inputs { Drawn }
+import ./model
+import ./shorthand { between, step }
 
 test "an owner's overlapping spans count once, and other people's add to them" {
   load = Load.of([
@@ -82,7 +84,8 @@ test "with any names, a load is refused for a true reason, or counts each name o
   flaw: Flaw?,
   place: Size,
 ) {
-  named = records.map(((drawn, name)) => Item { ..model.items_of([drawn])[0], owner: name.owner() })
+  named =
+    records.map(((drawn, name)) => Item { ..inputs.items_of([drawn])[0], owner: name.owner() })
 
   // A long list nearly always has a blank in it, so the rest of it is tried too.
   var items = each(named, named.filter(item => item.owner != ""))

@@ -1,5 +1,7 @@
 import atonce { Item, Load, Meeting, MeetingOption, Peak }
-import ./model { Drawn, Small, Tick, between }
+import ./inputs { Drawn, Small, Tick }
+import ./model
+import ./shorthand { between }
 
 fn peak(start: Int, end: Int, level: Int, take contributors: List<Size>) -> Peak {
   Peak { start, end, level, contributors }
@@ -68,7 +70,7 @@ test "a window in which nothing happens has no peaks" {
 }
 
 test "peaks match the model" (drawn: List<Drawn>, a: Tick, b: Tick, limit: Small) {
-  (items, window) = (model.items_of(drawn), between(a, b))
+  (items, window) = (inputs.items_of(drawn), between(a, b))
   expected = model.peaks(items, window)
   load = Load.of(items)
   expect load.highest_level(window) == model.highest_level(items, window)
@@ -78,7 +80,7 @@ test "peaks match the model" (drawn: List<Drawn>, a: Tick, b: Tick, limit: Small
 }
 
 test "without a window, peaks are those of the whole extent" (drawn: List<Drawn>, limit: Small) {
-  items = model.items_of(drawn)
+  items = inputs.items_of(drawn)
   expected = model.peaks(items, model.extent(items))
   load = Load.of(items)
   expect load.highest_level() == model.highest_level(items, model.extent(items))

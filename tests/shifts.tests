@@ -1,7 +1,9 @@
 // A capacity that follows another load, as the lines in a call center follow who is on duty.
 
 import atonce { Booking, Capacity, Item, Load, Overload }
-import ./model { Drawn, Small, between }
+import ./inputs { Drawn, Small }
+import ./model
+import ./shorthand { between }
 
 fn on_duty() -> Capacity {
   Capacity.from_load(Load.of([
@@ -33,10 +35,10 @@ test "overloads and openings against shifts match the model" (
   wanted: Drawn,
   length: Small,
 ) {
-  (calls, shifts) = (model.items_of(drawn_calls), model.items_of(drawn_shifts))
+  (calls, shifts) = (inputs.items_of(drawn_calls), inputs.items_of(drawn_shifts))
   (load, capacity) = (Load.of(calls), Capacity.from_load(Load.of(shifts)))
   window = between(wanted.from, wanted.to)
-  booking = Booking { length, weight: wanted.weight, owner: model.owner_of(wanted.owner) }
+  booking = Booking { length, weight: wanted.weight, owner: inputs.owner_of(wanted.owner) }
 
   expect load.overloads(capacity)
     == model.overloads(calls, between(-1, 13), moment => model.level(shifts, moment))

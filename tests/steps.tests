@@ -1,5 +1,7 @@
 import atonce { Item, Load, Span }
-import ./model { Drawn, Tick, between, step }
+import ./inputs { Drawn, Tick }
+import ./model
+import ./shorthand { between, step }
 
 test "the load is a series of flat steps, with its quiet times" {
   load = Load.of([
@@ -45,7 +47,7 @@ test "times and weights can be as large as an Int, but a total can't be larger" 
 }
 
 test "steps match the model" (drawn: List<Drawn>, a: Tick, b: Tick) {
-  items = model.items_of(drawn)
+  items = inputs.items_of(drawn)
   load = Load.of(items)
   expect load.steps(between(a, b)) == model.steps(items, between(a, b))
   expect load.level_at(a) == model.level(items, a)

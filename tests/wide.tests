@@ -5,7 +5,9 @@
 
 import atonce { Amount, Booking, Capacity, CapacityChange, Item, LevelTime, Load, Overload, Peak }
 import atonce { Meeting, MeetingOption, Span, Venue }
-import ./model { Drawn, Invitation, Limits, Small, Tick, between, step }
+import ./inputs { Drawn, Invitation, Limits, Small, Tick }
+import ./model
+import ./shorthand { between, step }
 
 // The moment that each Tick stands for, and the amount that each drawn weight or limit does.
 type Scale { moments: List<Int>, amounts: [Amount; 8] }
@@ -39,7 +41,7 @@ fn Scale.capacity(self, limits: Limits) -> Capacity {
 
 // Returns items that are in Ticks, but have their real weights.
 fn Scale.items(self, drawn: [Drawn]) -> List<Item> {
-  model.items_of(drawn).map(item => Item { ..item, weight: @amounts[item.weight] })
+  inputs.items_of(drawn).map(item => Item { ..item, weight: @amounts[item.weight] })
 }
 
 // Leaves out each item that would make a total too heavy, so that there's a load to ask about.
@@ -127,7 +129,7 @@ test "wide overloads and openings match the model" (
   booking = Booking {
     length: 0,
     weight: scale.amounts[wanted.weight],
-    owner: model.owner_of(wanted.owner),
+    owner: inputs.owner_of(wanted.owner),
   }
 
   runs = model.openings(items, booking, ticks, tick => scale.amounts[limits.at(tick)])
@@ -149,7 +151,7 @@ test "wide free stretches match the model" (
   scale = Scale.new(drawn_scale)
   (items, ticks) = (scale.items_that_fit(drawn), between(a, b))
   (load, window) = (scale.load(items), scale.span(a, b))
-  people = Set.of(model.names)
+  people = Set.of(inputs.names)
 
   runs = model.runs(ticks, tick => people.count(name => model.is_free(items, name, tick)) >= needed)
   for run in runs + [ticks] {
@@ -158,14 +160,14 @@ test "wide free stretches match the model" (
   }
 
   expect load.free_throughout(people, window) == Set.of(
-    model.names.filter(name => model.moments(ticks).all(tick => model.is_free(items, name, tick)))
+    inputs.names.filter(name => model.moments(ticks).all(tick => model.is_free(items, name, tick)))
   )
 }
 
 // The tests above draw weights and lengths from the whole range, and this draws the counts.
 test "a count that's asked for can be any amount" (drawn: List<Drawn>, count: Amount) {
-  (items, window) = (model.items_of(drawn), between(0, 12))
-  (load, people) = (Load.of(items), Set.of(model.names))
+  (items, window) = (inputs.items_of(drawn), between(0, 12))
+  (load, people) = (Load.of(items), Set.of(inputs.names))
   peaks = model.peaks(items, window)
 
   expect load.peaks(window, limit: count) == peaks[..min(count, peaks.size)]
