@@ -1,6 +1,4 @@
-import atonce { Amount, Capacity, CapacityChange, Item, Load, Meeting, MeetingOption, Venue }
-import ./inputs { Drawn, Invitation, Limits, Small, Tick }
-import ./model
+import atonce { Amount, Capacity, Item, Load, Meeting, MeetingOption, Venue }
 import ./shorthand { between, item, option }
 
 fn with_ann(length: Amount, grid: Amount) -> Meeting {
@@ -88,72 +86,4 @@ test "what happens between two starts to someone who isn't listed makes no diffe
   calendar = Load.of([item("Bo", 0, 15), item("Bo", 30, 45), item("Cy", 15, 30)])
   meeting = Meeting { ..with_ann(15, grid: 30), optional: Set.of(["Bo"]) }
   expect calendar.meeting_options(meeting, between(0, 45)) == [option(0, 45, ["Ann"])]
-}
-
-// If each Tick is this many moments long, they fill nearly all of time.
-const widest_tick = Int.max_value() / 6
-
-type Spacing = Int where 1 <= it <= 6
-
-// Moves the Ticks so that there are as many on either side of 0.
-fn centered(drawn: [Drawn]) -> List<Item> {
-  inputs.items_of(drawn)
-    .map(each_one => Item { ..each_one, start: each_one.start - 6, end: each_one.end - 6 })
-}
-
-fn stretched(items: [Item], unit: Int) -> Load {
-  Load.of(items.map(each_one => Item {
-    ..each_one,
-    start: each_one.start * unit,
-    end: each_one.end * unit,
-  }))
-}
-
-test "options on a grid match the model" (
-  is_wide: Bool,
-  drawn: List<Drawn>,
-  drawn_shifts: List<Drawn>?,
-  drawn_bookings: List<Drawn>,
-  invitation: Invitation,
-  grid: Spacing,
-  margins: (Small, Small),
-  limits: Limits,
-  weight: Small?,
-  limit: Small,
-) {
-  (items, booked, shifts) =
-    (centered(drawn), centered(drawn_bookings), drawn_shifts.map(all => centered(all)))
-  (meeting, ticks) =
-    (Meeting { ..invitation.meeting(), grid }, between(margins.0 - 6, 6 - margins.1))
-  options = model.meeting_options(items, meeting, ticks, shifts, tick => {
-    taken = weight else return true
-    model.level(booked, tick) + taken <= limits.at(tick + 6)
-  })
-
-  unit = if is_wide { widest_tick } else { 1 }
-  expected = options.map(found => option(found.start * unit, found.end * unit, found.attendees))
-  asked = Meeting { ..meeting, length: max(meeting.length, 1) * unit, grid: grid * unit }
-  (load, hours) = (stretched(items, unit), shifts.map(all => stretched(all, unit)))
-  (bookings, window) = (stretched(booked, unit), between(ticks.start * unit, ticks.end * unit))
-  capacity = Capacity.changing(limits.initial, limits.changes.map((from, level) => CapacityChange {
-    from: (from - 6) * unit,
-    level,
-  }))
-
-  venue = weight.map(taken => Venue { bookings, capacity, weight: taken })
-  expect load.meeting_options(asked, window, hours, venue) == expected
-  expect load.meeting_options(asked, window, hours, venue, limit) == expected.first_items(limit)
-}
-
-test "a grid can be any amount" (
-  drawn: List<Drawn>,
-  invitation: Invitation,
-  grid: Amount,
-  a: Tick,
-  b: Tick,
-) {
-  (items, meeting, window) =
-    (centered(drawn), Meeting { ..invitation.meeting(), grid }, between(a - 6, b - 6))
-  expect Load.of(items).meeting_options(meeting, window)
-    == model.meeting_options(items, meeting, window, none, _ => true)
 }

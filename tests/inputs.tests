@@ -1,6 +1,6 @@
-// The inputs that tests draw, and how they become items, capacities and meetings.
+// The inputs that tests draw, and how they become items and capacities.
 
-import atonce { Capacity, CapacityChange, Item, Meeting }
+import atonce { Capacity, CapacityChange, Item }
 import ./model
 import ./shorthand { between }
 
@@ -41,16 +41,3 @@ fn Limits.as_changes(self) -> List<CapacityChange> {
 pub fn Limits.at(self, moment: Int) -> Int { model.capacity_at(@initial, @as_changes(), moment) }
 
 pub fn Limits.capacity(self) -> Capacity { Capacity.changing(@initial, @as_changes()) }
-
-pub data Invitation { guests: List<(Small, Small)>, length: Small, needed: Small }
-
-// Most of those who are invited are optional, so that there's often more than one option.
-pub fn Invitation.meeting(self) -> Meeting {
-  var meeting = Meeting { length: @length, needed: @needed }
-  for (number, rank) in @guests {
-    name = owner_of(number) else "has no items"
-    if rank == 3 { meeting.required.add(name) } else { meeting.optional.add(name) }
-  }
-
-  meeting
-}

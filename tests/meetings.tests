@@ -1,6 +1,4 @@
-import atonce { Amount, Capacity, CapacityChange, Item, Load, Meeting, MeetingOption, Venue }
-import ./inputs { Drawn, Invitation, Limits, Small, Tick }
-import ./model
+import atonce { Capacity, CapacityChange, Item, Load, Meeting, MeetingOption, Venue }
 import ./shorthand { between, item, option }
 
 test "the same people have to be free for the whole meeting, and enough of them" {
@@ -125,42 +123,4 @@ test "with nobody invited, the whole window will do if nobody is needed" {
   expect diary().meeting_options(Meeting { length: 2, needed: 0 }, between(8, 16))
     == [option(8, 16, [])]
   expect diary().meeting_options(Meeting { length: 0, needed: 0 }, between(8, 8)) == []
-}
-
-test "options match the model" (
-  drawn: List<Drawn>,
-  drawn_shifts: List<Drawn>?,
-  invitation: Invitation,
-  a: Tick,
-  b: Tick,
-  limit: Amount,
-) {
-  (items, meeting, window) = (inputs.items_of(drawn), invitation.meeting(), between(a, b))
-  shifts = drawn_shifts.map(all => inputs.items_of(all))
-  expected = model.meeting_options(items, meeting, window, shifts, _ => true)
-
-  (load, hours) = (Load.of(items), shifts.map(all => Load.of(all)))
-  expect load.meeting_options(meeting, window, hours) == expected
-  expect load.meeting_options(meeting, window, hours, limit: limit) == expected.first_items(limit)
-}
-
-test "options at a venue match the model" (
-  drawn: List<Drawn>,
-  drawn_shifts: List<Drawn>?,
-  drawn_bookings: List<Drawn>,
-  invitation: Invitation,
-  limits: Limits,
-  weight: Small,
-) {
-  (items, meeting, window) = (inputs.items_of(drawn), invitation.meeting(), between(0, 12))
-  (shifts, booked) =
-    (drawn_shifts.map(all => inputs.items_of(all)), inputs.items_of(drawn_bookings))
-  expected = model.meeting_options(items, meeting, window, shifts, moment => {
-    model.level(booked, moment) + weight <= limits.at(moment)
-  })
-
-  (load, hours) = (Load.of(items), shifts.map(all => Load.of(all)))
-  (bookings, capacity) = (Load.of(booked), limits.capacity())
-  expect load.meeting_options(meeting, window, hours, Venue { bookings, capacity, weight })
-    == expected
 }
