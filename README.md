@@ -168,8 +168,8 @@ A `Span` that ends before it starts, or a negative `Amount`, such as a fixed cap
 - Items with a weight of 0 don't slow peaks, contributors or openings. test/weightless.stet fails if those take much longer with 20,000 such items than with none.
 - The speed of finding a meeting. test/year.stet fails if a year's options, or those of a crowd of 100,000, take far longer than building their load. That includes a window with over 10^15 points of a grid.
 - The speed of `Load.of` and of queries about a whole load. test/large.stet runs them on a million items, in shapes that would make a careless version quadratic.
-- The wording of the seven error messages (tests/messages.tests).
+- The wording of the seven error messages (tests/refusals.tests).
 
-The answers are also compared with a slow model that looks at one moment at a time (tests/model.tests). That's done with and without a window, against changing capacities and shifts, and on moments and weights from the whole range of an Int (tests/wide.tests). Meetings are compared on grids too, on both sides of 0 (tests/grid.tests). Loads are also drawn with any text for their owners (tests/owners.tests).
+The answers are also compared with a slow model that looks at one moment at a time (tests/model.tests). That's done with and without a window, against changing capacities and shifts, and on moments and weights from the whole range of an Int (tests/wide.tests). Meetings are compared on grids too, on both sides of 0 (tests/drawn_meetings.tests). Loads are also drawn with any text for their owners (tests/refusals.tests).
 
 NOTES.md lists the choices that were made where SPEC.md is silent.

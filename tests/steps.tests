@@ -25,25 +25,11 @@ test "items with no length or no weight add nothing" {
   expect Load.of([]).steps(between(1, 3)) == [step(1, 3, 0)]
 }
 
-test "a bad item is refused by its position" {
-  good = Item { start: 1, end: 2 }
-  expect Load.of([good, Item { start: 2, end: 1 }]) fails :ends_before_start(1)
-  expect Load.of([good, good, Item { ..good, weight: -1 }]) fails :negative_weight(2)
-  expect "{atonce.LoadError.ends_before_start(1)}" == "item 1 ends before it starts"
-}
-
-test "a bad item is refused even if it would count for nothing" {
-  expect Load.of([Item { start: 2, end: 1, weight: 0 }]) fails :ends_before_start(0)
-  expect Load.of([Item { start: 1, end: 1, weight: -1 }]) fails :negative_weight(0)
-}
-
-test "times and weights can be as large as an Int, but a total can't be larger" {
+test "times and weights can be as large as an Int" {
   (low, high) = (Int.min_value(), Int.max_value())
-  always_there = Item { start: low, end: high, weight: high }
-  load = Load.of([always_there])
+  load = Load.of([Item { start: low, end: high, weight: high }])
   expect load.steps() == [step(low, high, high)]
   expect load.level_at(low) == high and load.level_at(high) == 0
-  expect Load.of([always_there, Item { start: 7, end: 8 }]) fails :too_heavy_at(7)
 }
 
 test "steps match the model" (drawn: List<Drawn>, a: Tick, b: Tick) {

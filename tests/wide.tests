@@ -3,21 +3,8 @@
 import atonce { Amount, Booking, LevelTime, Load, Overload, Peak }
 import ./inputs { Drawn, Limits, Small, Tick }
 import ./model
-import ./scale { DrawnScale, Nudge, Scale, first_too_heavy }
+import ./scale { DrawnScale, Nudge, Scale }
 import ./shorthand { between, step }
-
-test "a load is refused just when a total is too heavy" (
-  drawn_scale: DrawnScale,
-  drawn: List<Drawn>,
-) {
-  scale = Scale.new(drawn_scale)
-  items = scale.items(drawn)
-  if first_too_heavy(items) is some(tick) {
-    expect scale.load(items) fails :too_heavy_at(moment) and moment == scale.moments[tick]
-  } else {
-    expect scale.load(items).highest_level() == model.highest_level(items, between(0, 12))
-  }
-}
 
 test "wide steps, peaks and times match the model" (
   drawn_scale: DrawnScale,
