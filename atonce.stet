@@ -9,14 +9,15 @@ must only panic explicitly
 
 part capacity, overloads, openings, free, meetings, proofs/meetings
 
+import ./inner/cuts { are_same_at }
 import ./inner/grid { Grid, is_on_grid, point_after, point_before }
 import ./inner/index { Index, is_rising }
 import ./inner/items { blocks_of, held_by, held_profile, load_at, only_active_items_hold }
 import ./inner/levels
+import ./inner/names { names_at, names_in }
 import ./inner/peaks { contributes }
 import ./inner/profile { Builder, Profile, combine, is_staircase }
-import ./inner/runs { Run, are_on_or_off, are_same_at, count_at, is_enough, names_at, names_in }
-import ./inner/runs { is_steady, ranked_runs }
+import ./inner/runs { Run, are_on_or_off, count_at, is_enough, is_steady, ranked_runs }
 import ./inner/skyline { highest_at, outline }
 import ./inner/spans { earliest, latest }
 import ./inner/starts { starts_where }
