@@ -17,7 +17,7 @@ import ./inner/levels
 import ./inner/names { names_at, names_in }
 import ./inner/peaks { contributes }
 import ./inner/profile { Builder, Profile, combine, is_staircase }
-import ./inner/runs { Run, are_on_or_off, count_at, is_enough, is_steady, ranked_runs }
+import ./inner/runs { Roster, Run, are_on_or_off, count_at }
 import ./inner/skyline { highest_at, outline }
 import ./inner/spans { earliest, latest }
 import ./inner/starts { starts_where }

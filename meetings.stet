@@ -194,30 +194,25 @@ pub fn Load.meeting_options(
   // Each profile is trimmed to the grid before they're compared, so someone who could only attend
   // between two of its points doesn't end a run.
   (invited, length, grid) = (meeting.invited(), max(meeting.length, 1), max(meeting.grid, 1))
-  people = @starts_for_each(invited, hours, during, length, grid)
-  allowed = starts_with_room(venue, during, length, grid)
-  runs = ranked_runs(people, meeting.required.size, meeting.needed, allowed, grid)
-  best = runs.first_items(limit else runs.size)
-  prove every run in runs { run.end - 1 + length <= during.end } by {
-    prove is_enough(people, meeting.required.size, meeting.needed, allowed, run.end - 1)
+  roster = Roster {
+    people: @starts_for_each(invited, hours, during, length, grid),
+    required: meeting.required.size,
+    needed: meeting.needed,
+    allowed: starts_with_room(venue, during, length, grid),
   }
 
-  options = options_for(best, people, invited, length)
+  runs = roster.ranked_runs(grid)
+  best = runs.first_items(limit else runs.size)
+  prove every run in runs { run.end - 1 + length <= during.end } by {
+    prove roster.is_enough(run.end - 1)
+  }
+
+  options = options_for(best, roster.people, invited, length)
   prove every at, option in options {
     @is_whole_option(meeting, during, hours, venue, option)
       and option.attendees.size == runs[at].count
   } by {
-    whole_run_makes_whole_option(
-      self,
-      meeting,
-      during,
-      hours,
-      venue,
-      people,
-      allowed,
-      runs[at],
-      option,
-    )
+    whole_run_makes_whole_option(self, meeting, during, hours, venue, roster, runs[at], option)
   }
 
   prove every start in during.start..during.end {
@@ -227,7 +222,7 @@ pub fn Load.meeting_options(
       }
     }
   } by {
-    profiles_agree_at(self, meeting, during, hours, venue, people, allowed, start)
+    profiles_agree_at(self, meeting, during, hours, venue, roster, start)
   }
 
   options

@@ -44,16 +44,17 @@ spec fn Load.is_described_by(
   during: Span,
   hours: Load?,
   venue: Venue?,
-  people: [Profile],
-  allowed: Profile,
+  roster: Roster,
 ) -> Bool {
   (length, grid) = (meeting.duration(), meeting.spacing())
-  people.size == meeting.invitees().size
-    and are_on_or_off(people)
+  roster.people.size == meeting.invitees().size
+    and roster.required == meeting.required.size
+    and roster.needed == meeting.needed
+    and are_on_or_off(roster.people)
     and (every number, name in meeting.invitees() {
-      @describes_person(people[number], name, hours, during, length, grid)
+      @describes_person(roster.people[number], name, hours, during, length, grid)
     })
-    and describes_venue(allowed, venue, during, length, grid)
+    and describes_venue(roster.allowed, venue, during, length, grid)
 }
 
 // The first four claims of meeting_options, for one option.
@@ -111,30 +112,37 @@ proof fn profiles_agree_at(
   during: Span,
   hours: Load?,
   venue: Venue?,
-  people: [Profile],
-  allowed: Profile,
+  roster: Roster,
   start: Int,
 ) {
   spec attendees = load.attendees_at(meeting, hours, start)
 
-  require load.is_described_by(meeting, during, hours, venue, people, allowed)
+  require load.is_described_by(meeting, during, hours, venue, roster)
   require is_on_grid(start, meeting.spacing())
 
-  claim load.will_do(meeting, during, hours, venue, start)
-    == is_enough(people, meeting.required.size, meeting.needed, allowed, start)
+  claim load.will_do(meeting, during, hours, venue, start) == roster.is_enough(start)
   claim if load.will_do(meeting, during, hours, venue, start) {
-    attendees == names_at(people, meeting.invitees(), start)
-      and attendees.size == count_at(people, start)
+    attendees == names_at(roster.people, meeting.invitees(), start)
+      and attendees.size == count_at(roster.people, start)
   }
 
   prove point_before(start, meeting.spacing()) == start
     and point_after(start, meeting.spacing()) == start
   if during.start <= start <= during.end - meeting.duration() {
-    names_are_those_who_can(load, hours, meeting.duration(), people, meeting.invitees(), start)
+    names_are_those_who_can(
+      load,
+      hours,
+      meeting.duration(),
+      roster.people,
+      meeting.invitees(),
+      start,
+    )
     prove (every name in meeting.required {
       load.can_attend(name, hours, start, meeting.duration())
     })
-      == every number, person in people { number >= meeting.required.size or person.at(start) == 1 }
+      == every number, person in roster.people {
+        number >= meeting.required.size or person.at(start) == 1
+      }
   }
 }
 
@@ -144,21 +152,20 @@ proof fn same_people_are_same_attendees(
   during: Span,
   hours: Load?,
   venue: Venue?,
-  people: [Profile],
-  allowed: Profile,
+  roster: Roster,
   a: Int,
   b: Int,
 ) {
   spec length = meeting.duration()
 
-  require load.is_described_by(meeting, during, hours, venue, people, allowed)
+  require load.is_described_by(meeting, during, hours, venue, roster)
   require during.start <= a <= during.end - length, during.start <= b <= during.end - length
   require is_on_grid(a, meeting.spacing()), is_on_grid(b, meeting.spacing())
 
-  claim are_same_at(people, a, b)
+  claim are_same_at(roster.people, a, b)
     == (load.attendees_at(meeting, hours, a) == load.attendees_at(meeting, hours, b))
 
-  if are_same_at(people, a, b) {
+  if are_same_at(roster.people, a, b) {
     filter_same(
       meeting.invitees(),
       name => load.can_attend(name, hours, a, length),
@@ -174,19 +181,18 @@ proof fn joined_starts_are_steady(
   during: Span,
   hours: Load?,
   venue: Venue?,
-  people: [Profile],
-  allowed: Profile,
+  roster: Roster,
   start: Int,
 ) {
   spec length = meeting.duration()
   spec grid = meeting.spacing()
 
-  require load.is_described_by(meeting, during, hours, venue, people, allowed)
+  require load.is_described_by(meeting, during, hours, venue, roster)
   require load.joins_next(meeting, during, hours, venue, start)
 
-  claim is_steady(people, meeting.required.size, meeting.needed, allowed, start, start + grid)
+  claim roster.is_steady(start, start + grid)
 
-  profiles_agree_at(load, meeting, during, hours, venue, people, allowed, start)
+  profiles_agree_at(load, meeting, during, hours, venue, roster, start)
   prove has_venue_room(venue, start, grid + length)
   prove every name in meeting.invitees() {
     load.can_attend(name, hours, start, length)
@@ -196,7 +202,7 @@ proof fn joined_starts_are_steady(
   }
 
   prove every moment in start..=start + grid {
-    allowed.at(moment) == 1 and are_same_at(people, moment, start)
+    roster.allowed.at(moment) == 1 and are_same_at(roster.people, moment, start)
   } by {
     prove point_before(moment, grid) == if moment == start + grid { moment } else { start }
     prove point_after(moment, grid) == if moment == start { moment } else { start + grid }
@@ -210,15 +216,14 @@ proof fn steady_run_is_clear(
   during: Span,
   hours: Load?,
   venue: Venue?,
-  people: [Profile],
-  allowed: Profile,
+  roster: Roster,
   first: Int,
   last: Int,
 ) {
   spec end = last + meeting.duration()
 
-  require load.is_described_by(meeting, during, hours, venue, people, allowed)
-  require is_steady(people, meeting.required.size, meeting.needed, allowed, first, last)
+  require load.is_described_by(meeting, during, hours, venue, roster)
+  require roster.is_steady(first, last)
   require first <= last, is_on_grid(first, meeting.spacing())
 
   claim has_venue_room(venue, first, end - first)
@@ -226,12 +231,12 @@ proof fn steady_run_is_clear(
     load.can_attend(name, hours, first, end - first)
   }
 
-  prove is_enough(people, meeting.required.size, meeting.needed, allowed, first)
+  prove roster.is_enough(first)
   if venue is some(room) {
     prove every moment in first..end {
       load_at(room.bookings.items, moment) + room.weight <= room.capacity.at(moment)
     } by {
-      prove is_enough(people, meeting.required.size, meeting.needed, allowed, min(moment, last))
+      prove roster.is_enough(min(moment, last))
     }
   }
 
@@ -243,12 +248,12 @@ proof fn steady_run_is_clear(
       }
     }
   } by {
-    prove people[number].at(first) == 1
+    prove roster.people[number].at(first) == 1
     prove every moment in first..end {
       not is_busy(load.items, name, moment)
         and if hours is some(shifts) { is_busy(shifts.items, name, moment) }
     } by {
-      prove is_enough(people, meeting.required.size, meeting.needed, allowed, min(moment, last))
+      prove roster.is_enough(min(moment, last))
     }
   }
 }
@@ -259,38 +264,35 @@ proof fn whole_run_makes_whole_option(
   during: Span,
   hours: Load?,
   venue: Venue?,
-  people: [Profile],
-  allowed: Profile,
+  roster: Roster,
   run: Run,
   option: MeetingOption,
 ) {
-  require load.is_described_by(meeting, during, hours, venue, people, allowed)
-  require run.is_whole(people, meeting.required.size, meeting.needed, allowed, meeting.spacing())
+  require load.is_described_by(meeting, during, hours, venue, roster)
+  require run.is_whole(roster, meeting.spacing())
   require option.start == run.start, option.end == run.end - 1 + meeting.duration()
-  require option.attendees == names_at(people, meeting.invitees(), run.start)
+  require option.attendees == names_at(roster.people, meeting.invitees(), run.start)
   claim load.is_whole_option(meeting, during, hours, venue, option)
   claim option.attendees.size == run.count
 
-  profiles_agree_at(load, meeting, during, hours, venue, people, allowed, run.start)
+  profiles_agree_at(load, meeting, during, hours, venue, roster, run.start)
   prove every start in run.start..run.end {
     if is_on_grid(start, meeting.spacing()) {
       load.will_do(meeting, during, hours, venue, start)
         and option.attendees == load.attendees_at(meeting, hours, start)
     }
   } by {
-    profiles_agree_at(load, meeting, during, hours, venue, people, allowed, start)
-    same_people_are_same_attendees(
-      load, meeting, during, hours, venue, people, allowed, start, run.start,
-    )
+    profiles_agree_at(load, meeting, during, hours, venue, roster, start)
+    same_people_are_same_attendees(load, meeting, during, hours, venue, roster, start, run.start)
   }
 
-  steady_run_is_clear(load, meeting, during, hours, venue, people, allowed, run.start, run.end - 1)
+  steady_run_is_clear(load, meeting, during, hours, venue, roster, run.start, run.end - 1)
   spec before = run.start - meeting.spacing()
   if load.joins_next(meeting, during, hours, venue, before) {
-    joined_starts_are_steady(load, meeting, during, hours, venue, people, allowed, before)
+    joined_starts_are_steady(load, meeting, during, hours, venue, roster, before)
   }
 
   if load.joins_next(meeting, during, hours, venue, run.end - 1) {
-    joined_starts_are_steady(load, meeting, during, hours, venue, people, allowed, run.end - 1)
+    joined_starts_are_steady(load, meeting, during, hours, venue, roster, run.end - 1)
   }
 }
