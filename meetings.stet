@@ -29,6 +29,8 @@ pub spec fn MeetingOption.beats(self, count: Int, start: Int) -> Bool {
   @attendees.size > count or (@attendees.size == count and @start < start)
 }
 
+// The next three are the spec's side of a Meeting's length, grid and people. The code works each
+// out again, in Search.new and list_invitees, so that one slip can't change both.
 pub spec fn Meeting.duration(self) -> Int { max(@length, 1) }
 
 pub spec fn Meeting.spacing(self) -> Int { max(@grid, 1) }
@@ -107,18 +109,6 @@ pub spec fn Load.joins_next(
         and every name in attendees { @can_attend(name, hours, end, next - end) }))
 }
 
-fn Meeting.invited(self) -> List<Str> {
-  claim result == @invitees()
-
-  var names = List<Str>()
-  for name in @required { names.push(name) }
-  for name in @optional {
-    if not @required.has(name) { names.push(name) }
-  }
-
-  names
-}
-
 // Returns the times in a window at which a meeting can be held, with the most attendees first, and
 // then the earliest. Each option lists its attendees, so give a limit to get just the first few.
 //
@@ -191,41 +181,47 @@ pub fn Load.meeting_options(
   claim names_in.calls.size <= 1
   claim every names_in(listed, _, _) returned _ { listed.size <= result.size }
 
-  // Each profile is trimmed to the grid before they're compared, so someone who could only attend
-  // between two of its points doesn't end a run.
-  (invited, length, grid) = (meeting.invited(), max(meeting.length, 1), max(meeting.grid, 1))
-  roster = Roster {
-    people: @starts_for_each(invited, hours, during, length, grid),
-    required: meeting.required.size,
-    needed: meeting.needed,
-    allowed: starts_with_room(venue, during, length, grid),
-  }
-
-  runs = roster.ranked_runs(grid)
+  search = Search.new(self, meeting, during, hours, venue)
+  invitees = meeting.list_invitees()
+  roster = search.roster(invitees)
+  runs = roster.ranked_runs(search.spacing)
   best = runs.first_items(limit else runs.size)
-  prove every run in runs { run.end - 1 + length <= during.end } by {
+  prove every run in runs { run.end - 1 + duration <= during.end } by {
     prove roster.is_enough(run.end - 1)
   }
 
-  options = options_for(best, roster.people, invited, length)
+  options = options_for(best, roster.people, invitees, search.duration)
   prove every at, option in options {
-    @is_whole_option(meeting, during, hours, venue, option)
-      and option.attendees.size == runs[at].count
+    search.is_whole_option(option) and option.attendees.size == runs[at].count
   } by {
-    whole_run_makes_whole_option(self, meeting, during, hours, venue, roster, runs[at], option)
+    whole_run_makes_whole_option(search, roster, runs[at], option)
   }
 
   prove every start in during.start..during.end {
-    if @will_do(meeting, during, hours, venue, start) {
+    if search.will_do(start) {
       any run in runs {
-        run.start <= start < run.end and run.count == @attendees_at(meeting, hours, start).size
+        run.start <= start < run.end and run.count == search.attendees_at(start).size
       }
     }
   } by {
-    profiles_agree_at(self, meeting, during, hours, venue, roster, start)
+    profiles_agree_at(search, roster, start)
   }
 
   options
+}
+
+// These names aren't a field of Search, since the options mustn't borrow from anything but the
+// Meeting.
+fn Meeting.list_invitees(self) -> List<Str> {
+  claim result == @invitees()
+
+  var names = List<Str>()
+  for name in @required { names.push(name) }
+  for name in @optional {
+    if not @required.has(name) { names.push(name) }
+  }
+
+  names
 }
 
 // Turns runs of starts into options, which is where the attendees are listed.
@@ -248,24 +244,52 @@ fn options_for(runs: [Run], people: [Profile], names: [Str], length: Int) -> Lis
   options
 }
 
-// Returns a profile for each name, which is 1 at the starts on a grid at which they could attend,
-// and between two of those if they're available throughout.
-fn Load.starts_for_each(
-  self,
-  names: [Str],
-  hours: read Load?,
+// Everything that one call of meeting_options asks about. The last two fields are the code's side
+// of the Meeting's spec functions of the same names.
+type Search {
+  calendar: read Load,
+  meeting: read Meeting,
   during: Span,
-  length: Int,
-  grid: Grid,
-) -> List<Profile> {
-  require length >= 1
-  claim result.size == names.size and are_on_or_off(result)
-  claim every number, name in names {
-    @describes_person(result[number], name, hours, during, length, grid)
-  }
+  hours: read Load?,
+  venue: Venue?,
+  duration: Int,
+  spacing: Grid,
+}
+  claim @duration == @meeting.duration() and @spacing == @meeting.spacing()
 
-  busy = @blocks_by_owner(during)
-  shifts = hours.map(load => load.blocks_by_owner(during))
+fn Search.new(
+  calendar: Load,
+  meeting: Meeting,
+  during: Span,
+  hours: read Load?,
+  venue: Venue?,
+) -> Search {
+  (duration, spacing) = (max(meeting.length, 1), max(meeting.grid, 1))
+  Search { calendar, meeting, during, hours, venue, duration, spacing }
+}
+
+// Each profile is trimmed to the grid before they're compared, so someone who could only attend
+// between two of its points doesn't end a run.
+fn Search.roster(self, invitees: [Str]) -> Roster {
+  proved require invitees == @meeting.invitees()
+  claim @is_described_by(result)
+
+  Roster {
+    people: @starts_for_each(invitees),
+    required: @meeting.required.size,
+    needed: @meeting.needed,
+    allowed: @starts_with_room(),
+  }
+}
+
+// Returns a profile for each name, which is 1 at the starts on the grid at which they could
+// attend, and between two of those if they're available throughout.
+fn Search.starts_for_each(self, names: [Str]) -> List<Profile> {
+  claim result.size == names.size and are_on_or_off(result)
+  claim every number, name in names { @describes_person(result[number], name) }
+
+  busy = @calendar.blocks_by_owner(@during)
+  shifts = @hours.map(load => load.blocks_by_owner(@during))
   names.map(name => {
     taken = outline(busy.get(name) else [])
     working = if shifts is some(all) {
@@ -274,36 +298,25 @@ fn Load.starts_for_each(
       Builder.new().finish(1)
     }
 
-    starts_where(
-      taken,
-      working,
-      during,
-      length,
-      grid,
-      (items, on_duty) => items == 0 and on_duty > 0,
-    )
+    starts_where(taken, working, @during, @duration, @spacing, (items, on_duty) => {
+      items == 0 and on_duty > 0
+    })
   })
 }
 
-// Returns a profile that's 1 at the starts on a grid at which a meeting is inside a window, and any
-// venue has room for all of it. It's 1 between two of those if there's room throughout.
-fn starts_with_room(venue: Venue?, during: Span, length: Int, grid: Grid) -> Profile {
-  require length >= 1
-  claim describes_venue(result, venue, during, length, grid)
+// Returns a profile that's 1 at the starts on the grid at which the meeting is inside the window,
+// and any venue has room for all of it. It's 1 between two of those if there's room throughout.
+fn Search.starts_with_room(self) -> Profile {
+  claim @describes_venue(result)
 
-  if venue is some(room) {
+  if @venue is some(room) {
     (booked, capacity) = (room.bookings.profile, room.capacity.profile)
-    starts_where(
-      booked,
-      capacity,
-      during,
-      length,
-      grid,
-      (level, limit) => level <= limit - room.weight,
-    )
+    starts_where(booked, capacity, @during, @duration, @spacing, (level, limit) => {
+      level <= limit - room.weight
+    })
   } else {
     empty = Builder.new().finish(0)
-    starts_where(empty, empty, during, length, grid, (_, _) => true)
+    starts_where(empty, empty, @during, @duration, @spacing, (_, _) => true)
   }
 }
 

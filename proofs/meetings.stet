@@ -2,237 +2,171 @@
 
 part of atonce
 
-// Whether a profile is 1 at just the starts for which someone is available in a window, from the
+// These four are the spec functions of meetings.stet, for the meeting that's being searched for.
+spec fn Search.can_attend(self, name: Text, start: Int, length: Int) -> Bool {
+  @calendar.can_attend(name, @hours, start, length)
+}
+
+spec fn Search.attendees_at(self, start: Int) -> [Text] {
+  @calendar.attendees_at(@meeting, @hours, start)
+}
+
+spec fn Search.will_do(self, start: Int) -> Bool {
+  @calendar.will_do(@meeting, @during, @hours, @venue, start)
+}
+
+spec fn Search.joins_next(self, start: Int) -> Bool {
+  @calendar.joins_next(@meeting, @during, @hours, @venue, start)
+}
+
+// Whether a profile is 1 at just the starts for which someone is available in the window, from the
 // point of the grid before to the end of a meeting at the point after.
-spec fn Load.describes_person(
-  self,
-  profile: Profile,
-  name: Text,
-  hours: Load?,
-  during: Span,
-  length: Int,
-  grid: Grid,
-) -> Bool {
+spec fn Search.describes_person(self, profile: Profile, name: Text) -> Bool {
   every start in earliest..latest {
-    (first, end) = (point_before(start, grid), point_after(start, grid) + length)
+    (first, end) = (point_before(start, @spacing), point_after(start, @spacing) + @duration)
     (profile.at(start) == 1)
-      == (during.start <= first
-        and end <= during.end
-        and @can_attend(name, hours, first, end - first))
+      == (@during.start <= first and end <= @during.end and @can_attend(name, first, end - first))
   }
 }
 
 // The same, for a venue's room.
-spec fn describes_venue(
-  profile: Profile,
-  venue: Venue?,
-  during: Span,
-  length: Int,
-  grid: Grid,
-) -> Bool {
+spec fn Search.describes_venue(self, profile: Profile) -> Bool {
   (every start: Int { profile.at(start) <= 1 }) and every start in earliest..latest {
-    (first, end) = (point_before(start, grid), point_after(start, grid) + length)
+    (first, end) = (point_before(start, @spacing), point_after(start, @spacing) + @duration)
     (profile.at(start) == 1)
-      == (during.start <= first and end <= during.end and has_venue_room(venue, first, end - first))
+      == (@during.start <= first
+        and end <= @during.end
+        and has_venue_room(@venue, first, end - first))
   }
 }
 
-// Whether the profiles say who can attend at each start, and where the meeting is allowed.
-spec fn Load.is_described_by(
-  self,
-  meeting: Meeting,
-  during: Span,
-  hours: Load?,
-  venue: Venue?,
-  roster: Roster,
-) -> Bool {
-  (length, grid) = (meeting.duration(), meeting.spacing())
-  roster.people.size == meeting.invitees().size
-    and roster.required == meeting.required.size
-    and roster.needed == meeting.needed
+// Whether a roster says who can attend at each start, and where the meeting is allowed.
+spec fn Search.is_described_by(self, roster: Roster) -> Bool {
+  roster.people.size == @meeting.invitees().size
+    and roster.required == @meeting.required.size
+    and roster.needed == @meeting.needed
     and are_on_or_off(roster.people)
-    and (every number, name in meeting.invitees() {
-      @describes_person(roster.people[number], name, hours, during, length, grid)
+    and (every number, name in @meeting.invitees() {
+      @describes_person(roster.people[number], name)
     })
-    and describes_venue(roster.allowed, venue, during, length, grid)
+    and @describes_venue(roster.allowed)
 }
 
 // The first four claims of meeting_options, for one option.
-spec fn Load.is_whole_option(
-  self,
-  meeting: Meeting,
-  during: Span,
-  hours: Load?,
-  venue: Venue?,
-  option: MeetingOption,
-) -> Bool {
-  (last, grid) = (option.end - meeting.duration(), meeting.spacing())
-  is_on_grid(option.start, grid)
-    and is_on_grid(last, grid)
+spec fn Search.is_whole_option(self, option: MeetingOption) -> Bool {
+  last = option.end - @duration
+  is_on_grid(option.start, @spacing)
+    and is_on_grid(last, @spacing)
     and option.start <= last
     and (every start in option.start..=last {
-      if is_on_grid(start, grid) {
-        @will_do(meeting, during, hours, venue, start)
-          and option.attendees == @attendees_at(meeting, hours, start)
+      if is_on_grid(start, @spacing) {
+        @will_do(start) and option.attendees == @attendees_at(start)
       }
     })
-    and has_venue_room(venue, option.start, option.end - option.start)
+    and has_venue_room(@venue, option.start, option.end - option.start)
     and (every name in option.attendees {
-      @can_attend(name, hours, option.start, option.end - option.start)
+      @can_attend(name, option.start, option.end - option.start)
     })
-    and not @joins_next(meeting, during, hours, venue, option.start - grid)
-    and not @joins_next(meeting, during, hours, venue, last)
+    and not @joins_next(option.start - @spacing)
+    and not @joins_next(last)
 }
 
-proof fn names_are_those_who_can(
-  load: Load,
-  hours: Load?,
-  length: Int,
-  people: [Profile],
-  names: [Text],
-  start: Int,
-) {
+proof fn names_are_those_who_can(search: Search, people: [Profile], start: Int) {
+  spec names = search.meeting.invitees()
+
   require people.size <= names.size
   require every number, person in people {
-    person.at(start) == if load.can_attend(names[number], hours, start, length) { 1 } else { 0 }
+    person.at(start) == if search.can_attend(names[number], start, search.duration) { 1 } else { 0 }
   }
 
   claim names_at(people, names, start)
-    == names[..people.size].filter(name => load.can_attend(name, hours, start, length))
+    == names[..people.size].filter(name => search.can_attend(name, start, search.duration))
   claim names_at(people, names, start).size == count_at(people, start)
 
   if people.size > 0 {
-    names_are_those_who_can(load, hours, length, people[..people.size - 1], names, start)
+    names_are_those_who_can(search, people[..people.size - 1], start)
   }
 }
 
-proof fn profiles_agree_at(
-  load: Load,
-  meeting: Meeting,
-  during: Span,
-  hours: Load?,
-  venue: Venue?,
-  roster: Roster,
-  start: Int,
-) {
-  spec attendees = load.attendees_at(meeting, hours, start)
+proof fn profiles_agree_at(search: Search, roster: Roster, start: Int) {
+  spec attendees = search.attendees_at(start)
 
-  require load.is_described_by(meeting, during, hours, venue, roster)
-  require is_on_grid(start, meeting.spacing())
+  require search.is_described_by(roster), is_on_grid(start, search.spacing)
 
-  claim load.will_do(meeting, during, hours, venue, start) == roster.is_enough(start)
-  claim if load.will_do(meeting, during, hours, venue, start) {
-    attendees == names_at(roster.people, meeting.invitees(), start)
+  claim search.will_do(start) == roster.is_enough(start)
+  claim if search.will_do(start) {
+    attendees == names_at(roster.people, search.meeting.invitees(), start)
       and attendees.size == count_at(roster.people, start)
   }
 
-  prove point_before(start, meeting.spacing()) == start
-    and point_after(start, meeting.spacing()) == start
-  if during.start <= start <= during.end - meeting.duration() {
-    names_are_those_who_can(
-      load,
-      hours,
-      meeting.duration(),
-      roster.people,
-      meeting.invitees(),
-      start,
-    )
-    prove (every name in meeting.required {
-      load.can_attend(name, hours, start, meeting.duration())
+  prove point_before(start, search.spacing) == start and point_after(start, search.spacing) == start
+  if search.during.start <= start <= search.during.end - search.duration {
+    names_are_those_who_can(search, roster.people, start)
+    prove (every name in search.meeting.required {
+      search.can_attend(name, start, search.duration)
     })
       == every number, person in roster.people {
-        number >= meeting.required.size or person.at(start) == 1
+        number >= roster.required or person.at(start) == 1
       }
   }
 }
 
-proof fn same_people_are_same_attendees(
-  load: Load,
-  meeting: Meeting,
-  during: Span,
-  hours: Load?,
-  venue: Venue?,
-  roster: Roster,
-  a: Int,
-  b: Int,
-) {
-  spec length = meeting.duration()
+proof fn same_people_are_same_attendees(search: Search, roster: Roster, a: Int, b: Int) {
+  spec last = search.during.end - search.duration
 
-  require load.is_described_by(meeting, during, hours, venue, roster)
-  require during.start <= a <= during.end - length, during.start <= b <= during.end - length
-  require is_on_grid(a, meeting.spacing()), is_on_grid(b, meeting.spacing())
+  require search.is_described_by(roster)
+  require search.during.start <= a <= last, search.during.start <= b <= last
+  require is_on_grid(a, search.spacing), is_on_grid(b, search.spacing)
 
-  claim are_same_at(roster.people, a, b)
-    == (load.attendees_at(meeting, hours, a) == load.attendees_at(meeting, hours, b))
+  claim are_same_at(roster.people, a, b) == (search.attendees_at(a) == search.attendees_at(b))
 
   if are_same_at(roster.people, a, b) {
     filter_same(
-      meeting.invitees(),
-      name => load.can_attend(name, hours, a, length),
-      name => load.can_attend(name, hours, b, length),
+      search.meeting.invitees(),
+      name => search.can_attend(name, a, search.duration),
+      name => search.can_attend(name, b, search.duration),
     )
   }
 }
 
 // If two starts belong in the same option, the profiles don't change between them.
-proof fn joined_starts_are_steady(
-  load: Load,
-  meeting: Meeting,
-  during: Span,
-  hours: Load?,
-  venue: Venue?,
-  roster: Roster,
-  start: Int,
-) {
-  spec length = meeting.duration()
-  spec grid = meeting.spacing()
+proof fn joined_starts_are_steady(search: Search, roster: Roster, start: Int) {
+  spec duration = search.duration
+  spec spacing = search.spacing
+  spec next = start + spacing
 
-  require load.is_described_by(meeting, during, hours, venue, roster)
-  require load.joins_next(meeting, during, hours, venue, start)
+  require search.is_described_by(roster), search.joins_next(start)
 
-  claim roster.is_steady(start, start + grid)
+  claim roster.is_steady(start, next)
 
-  profiles_agree_at(load, meeting, during, hours, venue, roster, start)
-  prove has_venue_room(venue, start, grid + length)
-  prove every name in meeting.invitees() {
-    load.can_attend(name, hours, start, length)
-        == load.can_attend(name, hours, start + grid, length)
-      and load.can_attend(name, hours, start, length)
-        == load.can_attend(name, hours, start, grid + length)
+  profiles_agree_at(search, roster, start)
+  prove has_venue_room(search.venue, start, spacing + duration)
+  prove every name in search.meeting.invitees() {
+    search.can_attend(name, start, duration) == search.can_attend(name, next, duration)
+      and search.can_attend(name, start, duration)
+        == search.can_attend(name, start, spacing + duration)
   }
 
-  prove every moment in start..=start + grid {
+  prove every moment in start..=next {
     roster.allowed.at(moment) == 1 and are_same_at(roster.people, moment, start)
   } by {
-    prove point_before(moment, grid) == if moment == start + grid { moment } else { start }
-    prove point_after(moment, grid) == if moment == start { moment } else { start + grid }
+    prove point_before(moment, spacing) == if moment == next { moment } else { start }
+    prove point_after(moment, spacing) == if moment == start { moment } else { next }
   }
 }
 
 // Every moment of a run's option is covered by the meetings on either side of one of its starts.
-proof fn steady_run_is_clear(
-  load: Load,
-  meeting: Meeting,
-  during: Span,
-  hours: Load?,
-  venue: Venue?,
-  roster: Roster,
-  first: Int,
-  last: Int,
-) {
-  spec end = last + meeting.duration()
+proof fn steady_run_is_clear(search: Search, roster: Roster, first: Int, last: Int) {
+  spec end = last + search.duration
 
-  require load.is_described_by(meeting, during, hours, venue, roster)
-  require roster.is_steady(first, last)
-  require first <= last, is_on_grid(first, meeting.spacing())
+  require search.is_described_by(roster), roster.is_steady(first, last)
+  require first <= last, is_on_grid(first, search.spacing)
 
-  claim has_venue_room(venue, first, end - first)
-  claim every name in load.attendees_at(meeting, hours, first) {
-    load.can_attend(name, hours, first, end - first)
-  }
+  claim has_venue_room(search.venue, first, end - first)
+  claim every name in search.attendees_at(first) { search.can_attend(name, first, end - first) }
 
   prove roster.is_enough(first)
-  if venue is some(room) {
+  if search.venue is some(room) {
     prove every moment in first..end {
       load_at(room.bookings.items, moment) + room.weight <= room.capacity.at(moment)
     } by {
@@ -240,18 +174,18 @@ proof fn steady_run_is_clear(
     }
   }
 
-  prove every number, name in meeting.invitees() {
-    if load.can_attend(name, hours, first, meeting.duration()) {
+  prove every number, name in search.meeting.invitees() {
+    if search.can_attend(name, first, search.duration) {
       every moment in first..end {
-        not is_busy(load.items, name, moment)
-          and if hours is some(shifts) { is_busy(shifts.items, name, moment) }
+        not is_busy(search.calendar.items, name, moment)
+          and if search.hours is some(shifts) { is_busy(shifts.items, name, moment) }
       }
     }
   } by {
     prove roster.people[number].at(first) == 1
     prove every moment in first..end {
-      not is_busy(load.items, name, moment)
-        and if hours is some(shifts) { is_busy(shifts.items, name, moment) }
+      not is_busy(search.calendar.items, name, moment)
+        and if search.hours is some(shifts) { is_busy(shifts.items, name, moment) }
     } by {
       prove roster.is_enough(min(moment, last))
     }
@@ -259,40 +193,30 @@ proof fn steady_run_is_clear(
 }
 
 proof fn whole_run_makes_whole_option(
-  load: Load,
-  meeting: Meeting,
-  during: Span,
-  hours: Load?,
-  venue: Venue?,
+  search: Search,
   roster: Roster,
   run: Run,
   option: MeetingOption,
 ) {
-  require load.is_described_by(meeting, during, hours, venue, roster)
-  require run.is_whole(roster, meeting.spacing())
-  require option.start == run.start, option.end == run.end - 1 + meeting.duration()
-  require option.attendees == names_at(roster.people, meeting.invitees(), run.start)
-  claim load.is_whole_option(meeting, during, hours, venue, option)
+  require search.is_described_by(roster), run.is_whole(roster, search.spacing)
+  require option.start == run.start, option.end == run.end - 1 + search.duration
+  require option.attendees == names_at(roster.people, search.meeting.invitees(), run.start)
+  claim search.is_whole_option(option)
   claim option.attendees.size == run.count
 
-  profiles_agree_at(load, meeting, during, hours, venue, roster, run.start)
+  profiles_agree_at(search, roster, run.start)
   prove every start in run.start..run.end {
-    if is_on_grid(start, meeting.spacing()) {
-      load.will_do(meeting, during, hours, venue, start)
-        and option.attendees == load.attendees_at(meeting, hours, start)
+    if is_on_grid(start, search.spacing) {
+      search.will_do(start) and option.attendees == search.attendees_at(start)
     }
   } by {
-    profiles_agree_at(load, meeting, during, hours, venue, roster, start)
-    same_people_are_same_attendees(load, meeting, during, hours, venue, roster, start, run.start)
+    profiles_agree_at(search, roster, start)
+    same_people_are_same_attendees(search, roster, start, run.start)
   }
 
-  steady_run_is_clear(load, meeting, during, hours, venue, roster, run.start, run.end - 1)
-  spec before = run.start - meeting.spacing()
-  if load.joins_next(meeting, during, hours, venue, before) {
-    joined_starts_are_steady(load, meeting, during, hours, venue, roster, before)
-  }
-
-  if load.joins_next(meeting, during, hours, venue, run.end - 1) {
-    joined_starts_are_steady(load, meeting, during, hours, venue, roster, run.end - 1)
-  }
+  spec before = run.start - search.spacing
+  spec last = run.end - 1
+  steady_run_is_clear(search, roster, run.start, last)
+  if search.joins_next(before) { joined_starts_are_steady(search, roster, before) }
+  if search.joins_next(last) { joined_starts_are_steady(search, roster, last) }
 }
