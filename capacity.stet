@@ -26,7 +26,7 @@ CapacityError is Shown {
 pub fn Capacity.fixed(level: Amount) -> Capacity {
   claim every moment in earliest..latest { result.at(moment) == level }
 
-  Capacity { profile: Builder.new().finish(level) }
+  Capacity { profile: Profile.flat(level) }
 }
 
 // Makes a capacity that's at its initial level until the first change. The changes may be in any

@@ -55,7 +55,7 @@ pub fn Load.free_stretches(
   }
 
   busy = busy_profile(nearby, participants)
-  everyone = Builder.new().finish(participants.size)
+  everyone = Profile.flat(participants.size)
   long_stretches_where(everyone, busy, during, length, (all, taken) => all - taken >= needed)
 }
 

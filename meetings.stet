@@ -292,12 +292,7 @@ fn Search.starts_for_each(self, names: [Str]) -> List<Profile> {
   shifts = @hours.map(load => load.blocks_by_owner(@during))
   names.map(name => {
     taken = outline(busy.get(name) else [])
-    working = if shifts is some(all) {
-      outline(all.get(name) else [])
-    } else {
-      Builder.new().finish(1)
-    }
-
+    working = if shifts is some(all) { outline(all.get(name) else []) } else { Profile.flat(1) }
     starts_where(taken, working, @during, @duration, @spacing, (items, on_duty) => {
       items == 0 and on_duty > 0
     })
@@ -315,7 +310,7 @@ fn Search.starts_with_room(self) -> Profile {
       level <= limit - room.weight
     })
   } else {
-    empty = Builder.new().finish(0)
+    empty = Profile.flat(0)
     starts_where(empty, empty, @during, @duration, @spacing, (_, _) => true)
   }
 }

@@ -63,7 +63,7 @@ fn Load.held_during(self, owner: Text?, during: Span) -> Profile {
     result.at(moment) == held_by(@items, owner, moment)
   }
 
-  name = owner else return Builder.new().finish(0)
+  name = owner else return Profile.flat(0)
   nearby = @contributors(during).map(at => @items[at])
   prove every moment in during.start..during.end {
     held_by(nearby, owner, moment) == held_by(@items, owner, moment)

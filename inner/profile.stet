@@ -78,6 +78,13 @@ pub fn Builder.finish(take self, level: Amount) -> Profile {
   Profile { steps: take @steps }
 }
 
+// Makes a profile that's at one level for all of time.
+pub fn Profile.flat(level: Amount) -> Profile {
+  claim every moment in earliest..latest { result.at(moment) == level }
+
+  Builder.new().finish(level)
+}
+
 // Returns the position of the step that includes a moment.
 fn Profile.position_of(self, moment: Int) -> Size {
   require moment < latest
@@ -165,8 +172,8 @@ pub fn combine(
 
   claim terminates
 
+  if window.start == window.end { return Profile.flat(0) }
   var builder = Builder.new()
-  if window.start == window.end { return builder.finish(0) }
   builder.hold(0, window.start)
   var i = a.position_of(window.start), j = b.position_of(window.start)
   while builder.reached < window.end {
