@@ -12,7 +12,7 @@ part capacity, overloads, openings, free, meetings, proofs/meetings
 import ./inner/cuts { are_same_at }
 import ./inner/grid { Grid, is_on_grid, point_after, point_before }
 import ./inner/index { Index, is_rising }
-import ./inner/items { blocks_of, held_by, held_profile, load_at, only_active_items_hold }
+import ./inner/items { steps_to_add, held_by, held_profile, load_at, only_active_items_hold }
 import ./inner/levels
 import ./inner/names { names_at, names_in }
 import ./inner/peaks { contributes }
@@ -94,7 +94,7 @@ pub fn Load.of(take items: List<Item>) -> Load fails LoadError {
     fail :empty_owner(at)
   }
 
-  profile = sweep.add_up(blocks_of(items)) catch e { fail :too_heavy_at(e.moment) }
+  profile = sweep.add_up(steps_to_add(items)) catch e { fail :too_heavy_at(e.moment) }
   Load {
     weighted: Index.of(items, :weighted),
     weightless: Index.of(items, :weightless),

@@ -136,5 +136,5 @@ fn busy_profile(items: [Item], participants: Set<Text>) -> Profile {
   }
 
   // The total can't overflow, since it's at most the number of participants.
-  sweep.add_up(blocks_of(theirs)) catch _ { never }
+  sweep.add_up(steps_to_add(theirs)) catch _ { never }
 }

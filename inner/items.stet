@@ -75,12 +75,13 @@ pub spec fn load_at(items: [Item], moment: Int) -> Int {
   load_at(others, moment) + max(last.weight_at(moment) - held_by(others, last.owner, moment), 0)
 }
 
-// Returns blocks that add up to the load. An owner's items are replaced by their outline.
-pub fn blocks_of(items: [Item]) -> List<Step> {
+// Returns steps that may overlap, and that add up to the load. An owner's items are replaced by
+// their outline.
+pub fn steps_to_add(items: [Item]) -> List<Step> {
   proved require every item in items { item.is_valid() }
   claim every moment in earliest..latest { total_at(result, moment) == load_at(items, moment) }
 
-  var blocks = List<Step>(), owned = Map<Text, List<Step>>()
+  var steps = List<Step>(), owned = Map<Text, List<Step>>()
   for done, item in items {
     invariant every owner: Text {
       every moment: Int {
@@ -89,29 +90,29 @@ pub fn blocks_of(items: [Item]) -> List<Step> {
     }
 
     invariant every moment: Int {
-      total_at(blocks, moment) + outlines_at(owned.values(), moment)
+      total_at(steps, moment) + outlines_at(owned.values(), moment)
         == load_at(items[..done], moment)
     }
 
     if item.start == item.end { continue }
-    block = Step { start: item.start, end: item.end, level: item.weight }
+    step = Step { start: item.start, end: item.end, level: item.weight }
     if item.owner is some(owner) {
-      owned.get_or_insert(owner, []).push(block)
+      owned.get_or_insert(owner, []).push(step)
     } else {
-      blocks.push(block)
+      steps.push(step)
     }
   }
 
   groups = owned.values()
   for done, group in groups {
     invariant every moment in earliest..latest {
-      total_at(blocks, moment) + outlines_at(groups[done..], moment) == load_at(items, moment)
+      total_at(steps, moment) + outlines_at(groups[done..], moment) == load_at(items, moment)
     }
 
-    blocks.append(outline(group).nonzero_steps())
+    steps.append(outline(group).nonzero_steps())
   }
 
-  blocks
+  steps
 }
 
 spec fn outlines_at(groups: [List<Step>], moment: Int) -> Int {
@@ -123,12 +124,12 @@ pub fn held_profile(items: [Item], owner: Text) -> Profile {
   proved require every item in items { item.is_valid() }
   claim every moment in earliest..latest { result.at(moment) == held_by(items, owner, moment) }
 
-  var blocks = List<Step>()
+  var steps = List<Step>()
   for item in items {
     if item.owner == owner and item.start < item.end {
-      blocks.push(Step { start: item.start, end: item.end, level: item.weight })
+      steps.push(Step { start: item.start, end: item.end, level: item.weight })
     }
   }
 
-  outline(blocks)
+  outline(steps)
 }

@@ -130,9 +130,9 @@ fn headcount(people: [Profile]) -> Profile {
   proved require are_on_or_off(people)
   claim every moment in earliest..latest { result.at(moment) == count_at(people, moment) }
 
-  var blocks = List<Step>()
-  for person in people { blocks.append(person.nonzero_steps()) }
+  var steps = List<Step>()
+  for person in people { steps.append(person.nonzero_steps()) }
 
   // The total can't overflow, since it's at most the number of people.
-  sweep.add_up(blocks) catch _ { never }
+  sweep.add_up(steps) catch _ { never }
 }

@@ -1,38 +1,38 @@
-// The outline of blocks that hide each other, where the sweep would add them up.
+// The outline of steps that hide each other, where the sweep would add them up.
 
 import ./profile { Builder, Profile, combine }
 import ./spans { Step, all_time, earliest, latest }
 
-// The highest level of the blocks that include a moment, or 0 if there are none.
-pub spec fn highest_at(blocks: [Step], moment: Int) -> Int {
+// The highest level of the steps that include a moment, or 0 if there are none.
+pub spec fn highest_at(steps: [Step], moment: Int) -> Int {
   claim result >= 0
 
-  last = blocks.last() else return 0
+  last = steps.last() else return 0
   max(
-    highest_at(blocks[..blocks.size - 1], moment),
+    highest_at(steps[..steps.size - 1], moment),
     if last.start <= moment < last.end { last.level } else { 0 },
   )
 }
 
-// Merges the outlines of the two halves, which takes n log n time however the blocks are nested.
-pub fn outline(blocks: [Step]) -> Profile {
-  claim every moment in earliest..latest { result.at(moment) == highest_at(blocks, moment) }
-  decreases blocks.size
+// Merges the outlines of the two halves, which takes n log n time however the steps are nested.
+pub fn outline(steps: [Step]) -> Profile {
+  claim every moment in earliest..latest { result.at(moment) == highest_at(steps, moment) }
+  decreases steps.size
 
-  if blocks.size > 1 {
-    half = blocks.size / 2
+  if steps.size > 1 {
+    half = steps.size / 2
     prove every moment: Int {
-      highest_at(blocks, moment)
-        == max(highest_at(blocks[..half], moment), highest_at(blocks[half..], moment))
+      highest_at(steps, moment)
+        == max(highest_at(steps[..half], moment), highest_at(steps[half..], moment))
     }
 
-    return combine(outline(blocks[..half]), outline(blocks[half..]), all_time, (a, b) => max(a, b))
+    return combine(outline(steps[..half]), outline(steps[half..]), all_time, (a, b) => max(a, b))
   }
 
   var builder = Builder.new()
-  if blocks is [block] {
-    builder.hold(0, block.start)
-    builder.hold(block.level, block.end)
+  if steps is [step] {
+    builder.hold(0, step.start)
+    builder.hold(step.level, step.end)
   }
 
   builder.finish(0)

@@ -1,11 +1,11 @@
 import ./spans { Span }
 
-fn block(start: Int, end: Int, level: Int) -> Step { Step { start, end, level } }
+fn step(start: Int, end: Int, level: Int) -> Step { Step { start, end, level } }
 
-test "a low block shows again when the high one in front of it ends" {
-  blocks = [block(2, 4, 5), block(0, 6, 1), block(3, 5, 5), block(8, 9, 2)]
-  expect outline(blocks).steps_during(Span { start: 0, end: 9 })
-    == [block(0, 2, 1), block(2, 5, 5), block(5, 6, 1), block(6, 8, 0), block(8, 9, 2)]
+test "a low step shows again when the high one in front of it ends" {
+  steps = [step(2, 4, 5), step(0, 6, 1), step(3, 5, 5), step(8, 9, 2)]
+  expect outline(steps).steps_during(Span { start: 0, end: 9 })
+    == [step(0, 2, 1), step(2, 5, 5), step(5, 6, 1), step(6, 8, 0), step(8, 9, 2)]
 }
 
-test "no blocks make one flat step" { expect outline([]).steps == [block(earliest, latest, 0)] }
+test "no steps make one flat step" { expect outline([]).steps == [step(earliest, latest, 0)] }

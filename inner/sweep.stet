@@ -1,4 +1,4 @@
-// Adds up blocks that may overlap, by sweeping over the moments where they start and end.
+// Adds up steps that may overlap, by sweeping over the moments where they start and end.
 
 import ./profile { Builder, Profile, total_at }
 import ./spans { Step, earliest, latest }
@@ -13,14 +13,14 @@ spec fn changes_through(edges: [Edge], moment: Int) -> Int {
   edges.sum(edge => if edge.moment <= moment { edge.change } else { 0 })
 }
 
-pub fn add_up(blocks: [Step]) -> Profile fails Overflow {
+pub fn add_up(steps: [Step]) -> Profile fails Overflow {
   claim if succeeds {
-    every moment in earliest..latest { result.at(moment) == total_at(blocks, moment) }
+    every moment in earliest..latest { result.at(moment) == total_at(steps, moment) }
   }
 
-  claim if fails Overflow { moment } { total_at(blocks, moment) > Int.max_value() }
+  claim if fails Overflow { moment } { total_at(steps, moment) > Int.max_value() }
 
-  edges = sorted_edges(blocks)
+  edges = sorted_edges(steps)
   var builder = Builder.new(), total: i128 = 0
   for done, edge in edges {
     // The total is what the edges so far add up to.
@@ -31,7 +31,7 @@ pub fn add_up(blocks: [Step]) -> Profile fails Overflow {
     }
 
     // A total only becomes a level once time moves on, when all of a moment's edges are in it.
-    // That's why a block that ends as another begins can't make a peak, or an overflow.
+    // That's why a step that ends as another begins can't make a peak, or an overflow.
     if edge.moment > builder.reached {
       prove every moment in builder.reached..edge.moment {
         changes_through(edges, moment) == total
@@ -46,21 +46,21 @@ pub fn add_up(blocks: [Step]) -> Profile fails Overflow {
     total += edge.change
   }
 
-  prove total_at(blocks, latest) == 0
+  prove total_at(steps, latest) == 0
   builder.finish(0)
 }
 
-fn sorted_edges(blocks: [Step]) -> List<Edge> {
+fn sorted_edges(steps: [Step]) -> List<Edge> {
   claim every j in 0..result.size {
     every i in 0..j { result[i].moment <= result[j].moment }
   }
 
-  claim every moment: Int { changes_through(result, moment) == total_at(blocks, moment) }
+  claim every moment: Int { changes_through(result, moment) == total_at(steps, moment) }
 
   var edges = List<Edge>()
-  for block in blocks {
-    edges.push(Edge { moment: block.start, change: block.level })
-    edges.push(Edge { moment: block.end, change: -block.level })
+  for step in steps {
+    edges.push(Edge { moment: step.start, change: step.level })
+    edges.push(Edge { moment: step.end, change: -step.level })
   }
 
   edges.sort_by_int(edge => edge.moment)
