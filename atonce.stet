@@ -13,6 +13,7 @@ import ./inner/cuts { are_same_at }
 import ./inner/grid { Grid, is_on_grid, point_after, point_before }
 import ./inner/index { Index, is_rising }
 import ./inner/items { steps_to_add, held_by, held_profile, load_at, only_active_items_hold }
+import ./inner/items { overlaps }
 import ./inner/levels
 import ./inner/names { names_at, names_in }
 import ./inner/peaks { contributes }
@@ -190,7 +191,7 @@ pub fn Load.peaks(self, during: Span? = none, limit: Amount? = none) -> List<Pea
   claim every peak in result {
     every at: Size {
       peak.contributors.has(at)
-        == (at < @items.size and contributes(@items[at], peak.start, peak.end))
+        == (at < @items.size and contributes(@items[at], Span { start: peak.start, end: peak.end }))
     }
   }
 
@@ -227,7 +228,7 @@ pub fn Load.peaks(self, during: Span? = none, limit: Amount? = none) -> List<Pea
 // includes an item that's hidden by a heavier one of the same owner.
 pub fn Load.contributors(self, during: Span) -> List<Size> {
   claim every at: Size {
-    result.has(at) == (at < @items.size and contributes(@items[at], during.start, during.end))
+    result.has(at) == (at < @items.size and contributes(@items[at], during))
   }
 
   claim is_rising(result)
@@ -242,10 +243,10 @@ pub fn Load.contributors(self, during: Span) -> List<Size> {
 fn Load.items_during(self, during: Span) -> List<Item> {
   claim every item in result { @items.has(item) }
   claim every item in @items {
-    if max(item.start, during.start) < min(item.end, during.end) { result.has(item) }
+    if overlaps(item, during) { result.has(item) }
   }
 
-  claim every item in result { max(item.start, during.start) < min(item.end, during.end) }
+  claim every item in result { overlaps(item, during) }
 
   found = @weighted.overlapping(@items, during) + @weightless.overlapping(@items, during)
   found.map(at => @items[at])

@@ -93,7 +93,7 @@ pub fn Load.free_throughout(self, participants: Set<Text>, during: Span) -> Set<
 }
 
 pub spec fn keeps_busy(item: Item, name: Text, span: Span) -> Bool {
-  item.owner == name and max(item.start, span.start) < min(item.end, span.end)
+  item.owner == name and overlaps(item, span)
 }
 
 // An owner counts once, so the number who are busy is the load of their items at a weight of 1.

@@ -1,6 +1,6 @@
 // Finds the items of one kind that overlap a span, without looking at all the others.
 
-import ./items { Item, Kind, kind_of }
+import ./items { Item, Kind, kind_of, overlaps }
 import ./spans { Span }
 
 // An item's times, and its position in the caller's list.
@@ -89,9 +89,7 @@ pub fn Index.overlapping(self, items: [Item], span: Span) -> List<Size> {
   proved require @is_of(items)
   claim every at: Size {
     result.has(at)
-      == (at < items.size
-        and kind_of(items[at]) == @kind
-        and max(items[at].start, span.start) < min(items[at].end, span.end))
+      == (at < items.size and kind_of(items[at]) == @kind and overlaps(items[at], span))
   }
 
   claim is_rising(result)

@@ -2,7 +2,7 @@
 
 import ./profile { Profile, total_at }
 import ./skyline { highest_at, outline }
-import ./spans { Step, earliest, latest }
+import ./spans { Span, Step, earliest, latest }
 
 // Something that takes up room from start up to end. At end itself, it no longer does. Where one
 // owner's items overlap, only the heaviest counts. Items with no owner always count.
@@ -21,6 +21,11 @@ pub fn kind_of(item: Item) -> Kind {
 
 pub spec fn Item.weight_at(self, moment: Int) -> Int {
   if @start <= moment < @end { @weight } else { 0 }
+}
+
+// Whether an item shares a moment with a span. The index has a test of its own, which this checks.
+pub spec fn overlaps(item: Item, span: Span) -> Bool {
+  max(item.start, span.start) < min(item.end, span.end)
 }
 
 // The weight of an owner's heaviest active item, or 0 if there's no such item or no owner.
