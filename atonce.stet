@@ -7,16 +7,15 @@ pub module
 
 must only panic explicitly
 
-part capacity, overloads, openings, free, meetings, proofs/meetings
+part peaks, capacity, overloads, openings, free, meetings, proofs/meetings
 
 import ./inner/cuts { are_same_at }
 import ./inner/grid { Grid, is_on_grid, point_after, point_before }
 import ./inner/index { Index, is_rising }
-import ./inner/items { steps_to_add, held_by, held_profile, load_at, only_active_items_hold }
-import ./inner/items { overlaps }
+import ./inner/items { held_by, held_profile, load_at, only_active_items_hold, overlaps }
+import ./inner/items { steps_to_add }
 import ./inner/levels
 import ./inner/names { names_at, names_in }
-import ./inner/peaks { contributes }
 import ./inner/profile { Builder, Profile, combine, is_staircase }
 import ./inner/runs { Roster, Run, are_on_or_off, count_at }
 import ./inner/skyline { highest_at, outline }
@@ -28,7 +27,6 @@ import ./inner/sweep
 pub type Amount = spans.Amount
 pub type Item = items.Item
 pub type LevelTime = levels.LevelTime
-pub type Peak = peaks.Peak
 pub type Span = spans.Span
 pub type Step = spans.Step
 
@@ -148,95 +146,6 @@ pub fn Load.highest_level(self, during: Span? = none) -> Int {
   claim result == 0 or any moment in window.start..window.end { load_at(@items, moment) == result }
 
   @profile.highest_during(during else @extent())
-}
-
-// Returns the stretches of a window that are at its highest level, in order, or none of them if
-// that's 0. Each lists its contributors, so if a large load often ties for its peak, as a full car
-// park does, give a limit to get just the first few.
-pub fn Load.peaks(self, during: Span? = none, limit: Amount? = none) -> List<Peak> {
-  spec window = during else @extent()
-  spec highest = @highest_level(during)
-
-  // Every moment of a peak is in the window, and really has the highest load.
-  claim every peak in result {
-    window.start <= peak.start < peak.end <= window.end
-      and peak.level == highest
-      and every moment in peak.start..peak.end { load_at(@items, moment) == highest }
-  }
-
-  // Quiet time is no peak, and a limit is kept to.
-  claim if highest == 0 { result.is_empty() }
-  claim if limit is some(count) { result.size <= count }
-
-  // The peaks are in order, and none is repeated or split.
-  claim every j in 0..result.size {
-    every i in 0..j { result[i].end < result[j].start }
-  }
-
-  // Each is as long as it can be.
-  claim every peak in result {
-    (peak.start == window.start or load_at(@items, peak.start - 1) < highest)
-      and (peak.end == window.end or load_at(@items, peak.end) < highest)
-  }
-
-  // A moment at the highest level is only left out if the limit was reached before it.
-  claim every moment in window.start..window.end {
-    if highest > 0 and load_at(@items, moment) == highest {
-      (any peak in result { peak.start <= moment < peak.end })
-        or (limit == result.size and every peak in result { peak.end < moment })
-    }
-  }
-
-  // A peak's contributors are exactly the items that have weight during it, in order and once each.
-  claim every peak in result {
-    every at: Size {
-      peak.contributors.has(at)
-        == (at < @items.size and contributes(@items[at], Span { start: peak.start, end: peak.end }))
-    }
-  }
-
-  claim every peak in result { is_rising(peak.contributors) }
-
-  // A limit saves the work: the index is only searched for the peaks that are returned.
-  claim Index.overlapping.calls.size <= result.size
-  claim every Index.overlapping(_, _, searched) returned _ {
-    any peak in result { searched == Span { start: peak.start, end: peak.end } }
-  }
-
-  // Items that weigh nothing cost no time, since they aren't among those that are searched.
-  claim every Index.overlapping(index, _, _) returned _ { index.is_all_weighted(@items) }
-
-  level = @highest_level(during)
-  if level == 0 { return [] }
-  var tops = @steps(during).filter(step => step.level == level)
-  prove every moment in window.start..window.end {
-    if load_at(@items, moment) == level {
-      any step in tops { step.start <= moment < step.end }
-    }
-  }
-
-  if limit is some(count) { tops.truncate(count) }
-  tops.map(top => Peak {
-    start: top.start,
-    end: top.end,
-    level,
-    contributors: @contributors(Span { start: top.start, end: top.end }),
-  })
-}
-
-// Returns the positions of the items that have weight at some moment of a span, in order. That
-// includes an item that's hidden by a heavier one of the same owner.
-pub fn Load.contributors(self, during: Span) -> List<Size> {
-  claim every at: Size {
-    result.has(at) == (at < @items.size and contributes(@items[at], during))
-  }
-
-  claim is_rising(result)
-
-  // Items that weigh nothing cost no time, since they aren't among those that are searched.
-  claim every Index.overlapping(index, _, _) returned _ { index.is_all_weighted(@items) }
-
-  @weighted.overlapping(@items, during)
 }
 
 // Returns the items that overlap a span, whatever they weigh, for a question about who is busy.
