@@ -12,7 +12,7 @@ part peaks, capacity, overloads, openings, free, meetings, proofs/meetings
 import ./inner/cuts { are_same_at }
 import ./inner/grid { Grid, is_on_grid, point_after, point_before }
 import ./inner/index { Index, is_rising }
-import ./inner/items { held_by, held_profile, load_at, only_active_items_hold, overlaps }
+import ./inner/items { held_by, held_profile, load_at, only_items_with_weight_hold, overlaps }
 import ./inner/items { steps_to_add }
 import ./inner/levels
 import ./inner/names { names_at, names_in }

@@ -13,7 +13,7 @@ pub spec fn busy_count(items: [Item], participants: Set<Text>, moment: Int) -> I
 
 // Returns the stretches of a window in which at least `needed` participants are free at every
 // moment, in order and each as long as it can be. Stretches shorter than `length` are left out.
-// Who is free may change during a stretch, so for a meeting, check a slot with free_throughout.
+// Who is free may change during a stretch, so to find a time for a meeting, use meeting_options.
 pub fn Load.free_stretches(
   self,
   participants: Set<Text>,

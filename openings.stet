@@ -68,7 +68,7 @@ fn Load.held_during(self, owner: Text?, during: Span) -> Profile {
   prove every moment in during.start..during.end {
     held_by(nearby, owner, moment) == held_by(@items, owner, moment)
   } by {
-    only_active_items_hold(@items, nearby, owner, moment)
+    only_items_with_weight_hold(@items, nearby, owner, moment)
   }
 
   held_profile(nearby, name)

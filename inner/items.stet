@@ -43,7 +43,7 @@ pub spec fn held_by(items: [Item], owner: Text?, moment: Int) -> Int {
 
 // What an owner holds only depends on the items that have weight at the moment, so the others can
 // be left out.
-pub proof fn only_active_items_hold(items: [Item], kept: [Item], owner: Text?, moment: Int) {
+pub proof fn only_items_with_weight_hold(items: [Item], kept: [Item], owner: Text?, moment: Int) {
   require every item in kept { items.has(item) }
   require every item in items {
     if item.weight_at(moment) > 0 { kept.has(item) }

@@ -23,7 +23,8 @@ fn check(name: Str, items: [Item], count_options: fn(Load) -> Size) {
   if asking > building * most_slowdown { panic("{name}: finding a meeting is too slow") }
 }
 
-// Checks a sample of the options against the question that a caller had to ask before.
+// Returns the number of options, once it has checked that they're all on the grid, and that a
+// sample of them list just those who are free throughout.
 fn checked_count(calendar: Load, meeting: Meeting, window: Span = year) -> Size {
   options = calendar.meeting_options(meeting, window)
   for at in 0..options.size by 10_000 {
