@@ -7,7 +7,7 @@ pub module
 
 must only panic explicitly
 
-part peaks, capacity, overloads, openings, free, meetings, proofs/meetings
+part peaks, capacity, overloads, openings, busy, free, meetings, proofs/meetings
 
 import ./inner/cuts { are_same_at }
 import ./inner/grid { Grid, is_on_grid, point_after, point_before }
@@ -18,7 +18,7 @@ import ./inner/levels
 import ./inner/names { names_at, names_in }
 import ./inner/profile { Builder, Profile, combine, is_staircase }
 import ./inner/runs { Roster, Run, are_on_or_off, count_at }
-import ./inner/skyline { highest_at, outline }
+import ./inner/skyline { append_outlines, highest_at, outline, outlines_at }
 import ./inner/spans { earliest, latest }
 import ./inner/starts { starts_where }
 import ./inner/stretches { are_apart, long_stretches_where, stretches_where }
@@ -146,19 +146,6 @@ pub fn Load.highest_level(self, during: Span? = none) -> Int {
   claim result == 0 or any moment in window.start..window.end { load_at(@items, moment) == result }
 
   @profile.highest_during(during else @extent())
-}
-
-// Returns the items that overlap a span, whatever they weigh, for a question about who is busy.
-fn Load.items_during(self, during: Span) -> List<Item> {
-  claim every item in result { @items.has(item) }
-  claim every item in @items {
-    if overlaps(item, during) { result.has(item) }
-  }
-
-  claim every item in result { overlaps(item, during) }
-
-  found = @weighted.overlapping(@items, during) + @weightless.overlapping(@items, during)
-  found.map(at => @items[at])
 }
 
 // Returns each level that's reached in a window, lowest first, with the time that's spent there.

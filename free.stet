@@ -1,15 +1,6 @@
-// When enough participants are free. A participant is an owner, who is busy during any of their
-// items, whatever it weighs. Someone who owns no items is always free.
+// When enough participants are free. A participant is an owner, and is free whenever not busy.
 
 part of atonce
-
-pub spec fn is_busy(items: [Item], name: Text, moment: Int) -> Bool {
-  any item in items { item.owner == name and item.start <= moment < item.end }
-}
-
-pub spec fn busy_count(items: [Item], participants: Set<Text>, moment: Int) -> Int {
-  participants.count(name => is_busy(items, name, moment))
-}
 
 // Returns the stretches of a window in which at least `needed` participants are free at every
 // moment, in order and each as long as it can be. Stretches shorter than `length` are left out.
@@ -45,16 +36,7 @@ pub fn Load.free_stretches(
   // longer slot would have to be inside another.
   claim are_apart(result)
 
-  nearby = @items_during(during)
-  prove every moment in during.start..during.end {
-    busy_count(nearby, participants, moment) == busy_count(@items, participants, moment)
-  } by {
-    prove every name: Text {
-      is_busy(nearby, name, moment) == is_busy(@items, name, moment)
-    }
-  }
-
-  busy = busy_profile(nearby, participants)
+  busy = @busy_headcount(participants, during)
   everyone = Profile.flat(participants.size)
   long_stretches_where(everyone, busy, during, length, (all, taken) => all - taken >= needed)
 }
@@ -96,45 +78,25 @@ pub spec fn keeps_busy(item: Item, name: Text, span: Span) -> Bool {
   item.owner == name and overlaps(item, span)
 }
 
-// An owner counts once, so the number who are busy is the load of their items at a weight of 1.
-fn busy_profile(items: [Item], participants: Set<Text>) -> Profile {
-  proved require every item in items { item.is_valid() }
-  claim every moment in earliest..latest {
-    result.at(moment) == busy_count(items, participants, moment)
+// Returns a profile of how many participants are busy, which is only right inside a window.
+fn Load.busy_headcount(self, participants: Set<Text>, during: Span) -> Profile {
+  claim every moment in during.start..during.end {
+    result.at(moment) == busy_count(@items, participants, moment)
   }
 
-  var theirs = List<Item>()
-  for done, item in items {
-    invariant every kept in theirs { kept.is_valid() }
-    invariant every name: Text {
-      every moment: Int {
-        held_by(theirs, name, moment)
-          == if participants.has(name) and is_busy(items[..done], name, moment) { 1 } else { 0 }
-      }
-    }
-
-    invariant every moment: Int {
-      load_at(theirs, moment) == busy_count(items[..done], participants, moment)
-    }
-
-    prove every moment: Int {
-      busy_count(items[..done + 1], participants, moment)
-        == busy_count(items[..done], participants, moment)
-          + if item.owner is some(name)
-              and participants.has(name)
-              and item.start <= moment < item.end
-              and not is_busy(items[..done], name, moment) {
-                1
-              } else {
-                0
-              }
-    }
-
-    if item.owner is some(name) and participants.has(name) {
-      theirs.push(Item { ..item, weight: 1 })
+  var theirs = @items_during(during)
+  theirs.retain(item => item.owner is some(name) and participants.has(name))
+  prove every moment in during.start..during.end {
+    busy_count(theirs, participants, moment) == busy_count(@items, participants, moment)
+  } by {
+    prove every name in participants {
+      is_busy(theirs, name, moment) == is_busy(@items, name, moment)
     }
   }
+
+  var steps = List<Step>()
+  append_outlines(edit steps, busy_steps(theirs).values())
 
   // The total can't overflow, since it's at most the number of participants.
-  sweep.add_up(steps_to_add(theirs)) catch _ { never }
+  sweep.add_up(steps) catch _ { never }
 }

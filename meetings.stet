@@ -288,8 +288,8 @@ fn Search.starts_for_each(self, names: [Str]) -> List<Profile> {
   claim result.size == names.size and are_on_or_off(result)
   claim every number, name in names { @describes_person(result[number], name) }
 
-  busy = @calendar.steps_by_owner(@during)
-  shifts = @hours.map(load => load.steps_by_owner(@during))
+  busy = @calendar.busy_steps_during(@during)
+  shifts = @hours.map(load => load.busy_steps_during(@during))
   names.map(name => {
     taken = outline(busy.get(name) else [])
     working = if shifts is some(all) { outline(all.get(name) else []) } else { Profile.flat(1) }
@@ -313,29 +313,4 @@ fn Search.starts_with_room(self) -> Profile {
     empty = Profile.flat(0)
     starts_where(empty, empty, @during, @duration, @spacing, (_, _) => true)
   }
-}
-
-// Returns each owner's items in a window, as steps at level 1 whatever they weigh.
-fn Load.steps_by_owner(self, during: Span) -> Map<Text, List<Step>> {
-  claim every name: Text {
-    every moment in during.start..during.end {
-      (highest_at(result.get(name) else [], moment) > 0) == is_busy(@items, name, moment)
-    }
-  }
-
-  nearby = @items_during(during)
-  var steps = Map<Text, List<Step>>()
-  for done, item in nearby {
-    invariant every name: Text {
-      every moment: Int {
-        (highest_at(steps.get(name) else [], moment) > 0) == is_busy(nearby[..done], name, moment)
-      }
-    }
-
-    if item.owner is some(name) {
-      steps.get_or_insert(name, []).push(Step { start: item.start, end: item.end, level: 1 })
-    }
-  }
-
-  steps
 }

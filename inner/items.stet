@@ -1,7 +1,7 @@
 // What the caller gives us, and what it means. The claims about a load all rest on load_at.
 
 import ./profile { Profile, total_at }
-import ./skyline { highest_at, outline }
+import ./skyline { append_outlines, highest_at, outline, outlines_at }
 import ./spans { Span, Step, earliest, latest }
 
 // Something that takes up room from start up to end. At end itself, it no longer does. Where one
@@ -108,20 +108,8 @@ pub fn steps_to_add(items: [Item]) -> List<Step> {
     }
   }
 
-  groups = owned.values()
-  for done, group in groups {
-    invariant every moment in earliest..latest {
-      total_at(steps, moment) + outlines_at(groups[done..], moment) == load_at(items, moment)
-    }
-
-    steps.append(outline(group).nonzero_steps())
-  }
-
+  append_outlines(edit steps, owned.values())
   steps
-}
-
-spec fn outlines_at(groups: [List<Step>], moment: Int) -> Int {
-  groups.sum(group => highest_at(group, moment))
 }
 
 // Returns the load of one owner alone.

@@ -1,6 +1,6 @@
 // The outline of steps that hide each other, where the sweep would add them up.
 
-import ./profile { Builder, Profile, combine }
+import ./profile { Builder, Profile, combine, total_at }
 import ./spans { Step, all_time, earliest, latest }
 
 // The highest level of the steps that include a moment, or 0 if there are none.
@@ -36,4 +36,24 @@ pub fn outline(steps: [Step]) -> Profile {
   }
 
   builder.finish(0)
+}
+
+// The total level at a moment, if each group's steps hide each other but the groups add up.
+pub spec fn outlines_at(groups: [List<Step>], moment: Int) -> Int {
+  groups.sum(group => highest_at(group, moment))
+}
+
+// Adds the steps of each group's outline to a list, ready for the sweep to add up.
+pub fn append_outlines(edit steps: List<Step>, groups: [List<Step>]) {
+  claim every moment in earliest..latest {
+    total_at(steps, moment) == total_at(old steps, moment) + outlines_at(groups, moment)
+  }
+
+  for done, group in groups {
+    invariant every moment in earliest..latest {
+      total_at(steps, moment) == total_at(old steps, moment) + outlines_at(groups[..done], moment)
+    }
+
+    steps.append(outline(group).nonzero_steps())
+  }
 }
