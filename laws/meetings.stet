@@ -77,18 +77,12 @@ pub fn meet_and_check(
   claim succeeds and result
 
   options = calendar.meeting_options(meeting, window, hours, venue, limit)
-  option =
-    options.first_where(each => each.start <= slot.start and slot.end <= each.end) else return true
+  if not options.any(option => option.start <= slot.start and slot.end <= option.end) {
+    return true
+  }
+
   prove every moment in slot.start..slot.end {
     load_at(venue.bookings.items, moment) + venue.weight <= venue.capacity.at(moment)
-  } by {
-    prove calendar.will_do(
-      meeting,
-      window,
-      hours,
-      venue,
-      min(moment, option.end - meeting.duration()),
-    )
   }
 
   item = Item { start: slot.start, end: slot.end, weight: venue.weight }

@@ -17,8 +17,13 @@ pub fn is_capacity_refused(initial: Int, records: [(Int, Int)]) -> Bool {
 }
 
 pub fn is_load_refused(records: [(Int, Int, Int, Text?)]) -> Bool {
+  spec given = records.map(((start, end, weight, owner)) => Item { start, end, weight, owner })
+
   // The only recursion is outline's, which halves its list each time.
   claim never panics except ["deep recursion"]
+  claim result
+    == ((any item in given { item.end < item.start or item.weight < 0 or item.owner == "" })
+      or any moment: Int { load_at(given, moment) > Int.max_value() })
 
   items = records.map(((start, end, weight, owner)) => Item { start, end, weight, owner })
   _ = Load.of(items) catch _ { return true }
