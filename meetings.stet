@@ -293,6 +293,10 @@ fn Search.starts_for_each(self, names: [Str]) -> List<Profile> {
   names.map(name => {
     taken = outline(busy.get(name) else [])
     working = if shifts is some(all) { outline(all.get(name) else []) } else { Profile.flat(1) }
+    prove every moment in @during.start..@during.end {
+      (taken.at(moment) == 0 and working.at(moment) > 0) == @is_available(name, moment)
+    }
+
     starts_where(taken, working, @during, @duration, @spacing, (items, on_duty) => {
       items == 0 and on_duty > 0
     })

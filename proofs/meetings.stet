@@ -19,6 +19,12 @@ spec fn Search.joins_next(self, start: Int) -> Bool {
   @calendar.joins_next(@meeting, @during, @hours, @venue, start)
 }
 
+// What can_attend asks of each moment.
+spec fn Search.is_available(self, name: Text, moment: Int) -> Bool {
+  not is_busy(@calendar.items, name, moment)
+    and if @hours is some(shifts) { is_busy(shifts.items, name, moment) }
+}
+
 // Whether a profile is 1 at just the starts for which someone is available in the window, from the
 // point of the grid before to the end of a meeting at the point after.
 spec fn Search.describes_person(self, profile: Profile, name: Text) -> Bool {
@@ -176,17 +182,11 @@ proof fn steady_run_is_clear(search: Search, roster: Roster, first: Int, last: I
 
   prove every number, name in search.meeting.invitees() {
     if search.can_attend(name, first, search.duration) {
-      every moment in first..end {
-        not is_busy(search.calendar.items, name, moment)
-          and if search.hours is some(shifts) { is_busy(shifts.items, name, moment) }
-      }
+      every moment in first..end { search.is_available(name, moment) }
     }
   } by {
     prove roster.people[number].at(first) == 1
-    prove every moment in first..end {
-      not is_busy(search.calendar.items, name, moment)
-        and if search.hours is some(shifts) { is_busy(shifts.items, name, moment) }
-    } by {
+    prove every moment in first..end { search.is_available(name, moment) } by {
       prove roster.is_enough(min(moment, last))
     }
   }
