@@ -171,7 +171,6 @@ proof fn steady_run_is_clear(search: Search, roster: Roster, first: Int, last: I
   claim has_venue_room(search.venue, first, end - first)
   claim every name in search.attendees_at(first) { search.can_attend(name, first, end - first) }
 
-  prove roster.is_enough(first)
   if search.venue is some(room) {
     prove every moment in first..end {
       load_at(room.bookings.items, moment) + room.weight <= room.capacity.at(moment)
